@@ -1,0 +1,98 @@
+// The messages that one end has accepted and the other hasn't confirmed yet.
+//
+// Messages are numbered from 1, so a count of n means the messages up to and including number n.
+
+pub type Message = List<u8>
+pub type Count = Size
+
+// How much a session may hold for replay, at one end. Only the messages' own bytes are counted.
+pub data Budget { messages: Size = 10_000, bytes: Size = 1 << 20 }
+
+// Why a peer's count can't be carried on from.
+pub type Mismatch = not_held | never_sent
+
+// A message that's handed back. If it was written to a connection, the peer may or may not have
+// handled it. Otherwise the peer has never seen it.
+pub data Unconfirmed { number: Count, body: Message, was_written: Bool }
+
+pub type Outbox {
+  pub readonly budget: Budget,
+  pub readonly held: Deque<Message> = Deque(),
+  pub readonly held_bytes: Size = 0,
+  pub readonly accepted: Count = 0,
+
+  // The oldest messages, which aren't held any more.
+  pub readonly released: Count = 0,
+
+  // How far the latest connection has got. It goes back when a session resumes.
+  pub readonly cursor: Count = 0,
+
+  // How far any connection has ever got.
+  pub readonly written: Count = 0,
+
+  // Every message that was ever accepted.
+  pub readonly log: ProofOnly<List<Message>> = proof_only([]),
+}
+  claim @released <= @cursor <= @written <= @accepted
+  claim @log.size == @accepted and @held.size == @accepted - @released
+  claim @held.items() == @log[@released..]
+  claim @held_bytes == @held.items().sum(message => message.size)
+  claim @held.size <= @budget.messages and @held_bytes <= @budget.bytes
+
+pub fn Outbox.new(budget: Budget) -> Outbox { Outbox { budget } }
+
+pub fn Outbox.has_room(self, size: Size) -> Bool {
+  @held.size < @budget.messages and @held_bytes + size <= @budget.bytes
+}
+
+pub fn Outbox.push(edit self, body: [u8]) {
+  require @has_room(body.size)
+
+  @held.push_back(copy body)
+  @held_bytes += body.size
+  @accepted += 1
+  @log = proof_only(@log + [body])
+}
+
+// Returns the next message for the connection. Its number is the new cursor.
+pub fn Outbox.next(edit self) -> Message? {
+  if @cursor == @accepted { return none }
+  body = copy @held[@cursor - @released]
+  @cursor += 1
+  @written = max(@written, @cursor)
+  body
+}
+
+// Lets go of the messages that the peer has handled. A count that's out of date changes nothing.
+pub fn Outbox.confirm(edit self, handled: Count) fails Mismatch {
+  if handled > @written { fail :never_sent }
+  @cursor = max(@cursor, handled)
+  while @released < handled { _ = @release_oldest() }
+}
+
+// Carries on from the count that the peer gave on a new connection.
+pub fn Outbox.rewind(edit self, handled: Count) fails Mismatch {
+  if handled < @released { fail :not_held }
+  @confirm(handled)
+  @cursor = handled
+}
+
+fn Outbox.release_oldest(edit self) -> Unconfirmed {
+  require @released < @cursor
+
+  body = @held.pop_front() else panic("a message before the cursor is held until it's released")
+  @held_bytes -= body.size
+  @released += 1
+  Unconfirmed { number: @released, body, was_written: true }
+}
+
+// Gives up every message that's still held, oldest first.
+pub fn Outbox.into_unconfirmed(take self) -> List<Unconfirmed> {
+  var unconfirmed = List<Unconfirmed>()
+  for index, body in @held {
+    number = @released + index + 1
+    unconfirmed.push(Unconfirmed { number, body, was_written: number <= @written })
+  }
+
+  unconfirmed
+}
