@@ -1,0 +1,207 @@
+// One end of a session. A client has one of these, and a server has one for each session.
+//
+// A connection is known by its attempt number. Only the latest one is listened to or written to.
+
+import ./frames { Frame, Reason, SessionId }
+import ./outbox { Budget, Count, Message, Mismatch, Outbox, Unconfirmed }
+
+pub data Options { budget: Budget = Budget {} }
+
+// What to do next with a connection.
+pub type Output = write(Frame) | wait | hang_up(HangUp)
+
+// Why a connection is of no more use. Unless the session has ended, it can go on over another.
+pub type HangUp = displaced | disconnected | unexpected_frame | session_ended
+
+pub type SendError = full | too_large | ended(Reason)
+
+pub SendError is Shown {
+  fn text(self) -> Text {
+    match self {
+      :full => "the session's budget is full until the peer confirms more messages"
+      :too_large => "the message is larger than the session's whole budget"
+      :ended(reason) => reason.explanation
+    }
+  }
+}
+
+// How a session ended, and every message that the peer isn't known to have handled, oldest first.
+pub data Ending { reason: Reason, is_from_peer: Bool, unconfirmed: List<Unconfirmed> }
+
+pub data End { reason: Reason, is_from_peer: Bool }
+
+// The state of the latest connection.
+pub type Link =
+  | down(HangUp)
+  | dialing  // A client has yet to write its greeting.
+  | awaiting_welcome
+  | welcoming(SessionId)  // A server has yet to write its welcome.
+  | up
+  | leaving(Reason)  // The session has ended, and the peer has yet to be told.
+
+pub type Endpoint {
+  pub readonly outbox: Outbox,
+  pub readonly session: SessionId? = none,
+  pub readonly attempt: Count = 0,
+  pub readonly link: Link = :down(:disconnected),
+  pub readonly end: End? = none,
+
+  // How many of the peer's messages have been delivered.
+  pub readonly handled: Count = 0,
+  owes_ack: Bool = false,
+}
+
+// A client's end, with no session or connection yet.
+pub fn Endpoint.new(options: Options) -> Endpoint { Endpoint { outbox: Outbox(options.budget) } }
+
+// A server's end, for a client that has just asked for a new session. Its connection is attempt 0,
+// so any attempt to resume is newer.
+pub fn Endpoint.opened(session: SessionId, options: Options) -> Endpoint {
+  Endpoint { ..Endpoint(options), session, link: :welcoming(session) }
+}
+
+// Starts a client's next attempt. The old connection is displaced now, and not when the new one is
+// welcomed, so that the count in the greeting is still true when the server reads it.
+pub fn Endpoint.dial(edit self) {
+  @attempt += 1
+  @link = if @end is none { :dialing } else { :down(:session_ended) }
+}
+
+// Takes a client's request to resume, at the server.
+pub fn Endpoint.resume(edit self, session: SessionId, attempt: Count, handled: Count) fails Reason {
+  if @end is some(end) { fail end.reason }
+
+  // A greeting that was delayed has an old count, which mustn't end a session that has moved on.
+  if attempt <= @attempt { fail :superseded }
+  @attempt = attempt
+  @outbox.rewind(handled) catch mismatch {
+    @stop(reason_for(mismatch), is_from_peer: false)
+    fail reason_for(mismatch)
+  }
+
+  @link = :welcoming(session)
+}
+
+pub fn Endpoint.send(edit self, body: [u8]) -> Count fails SendError {
+  if @end is some(end) { fail :ended(end.reason) }
+  if body.size > @outbox.budget.bytes { fail :too_large }
+  if not @outbox.has_room(body.size) { fail :full }
+  @outbox.push(body)
+  @outbox.accepted
+}
+
+// Returns the frame's message, if it has one and it's the next to be delivered.
+pub fn Endpoint.receive(edit self, attempt: Count, take frame: Frame) -> Message? {
+  if attempt != @attempt or @link is :down(_) | :leaving(_) { return none }
+
+  match take frame {
+    :welcome(session, handled) if @awaits(session) => @take_welcome(session, handled)
+    :message(number, body, handled) if @link is :up => return @take_message(number, body, handled)
+    :ack(handled) if @link is :up => @take_ack(handled)
+    :ping(handled) if @link is :up => {
+      @owes_ack = true
+      @take_ack(handled)
+    }
+    :end(reason, handled) => {
+      // If the count is impossible, it confirms nothing, and every message is handed back.
+      @outbox.confirm(handled) catch _ {}
+      @stop(reason, is_from_peer: true)
+    }
+    else => @link = :down(:unexpected_frame)
+  }
+
+  none
+}
+
+fn Endpoint.awaits(self, session: SessionId) -> Bool {
+  @link is :awaiting_welcome and (@session is none or @session == session)
+}
+
+fn Endpoint.take_welcome(edit self, session: SessionId, handled: Count) {
+  @session = session
+  @link = :up
+  @outbox.rewind(handled) catch mismatch { @leave(reason_for(mismatch)) }
+}
+
+fn Endpoint.take_ack(edit self, handled: Count) {
+  @outbox.confirm(handled) catch mismatch { @leave(reason_for(mismatch)) }
+}
+
+fn Endpoint.take_message(edit self, number: Count, take body: Message, handled: Count) -> Message? {
+  @take_ack(handled)
+  if @end is not none or number <= @handled { return none }
+
+  // The connection has lost a message. Resuming on another will replay it.
+  if number > @handled + 1 {
+    @link = :down(:unexpected_frame)
+    return none
+  }
+
+  @handled = number
+  @owes_ack = true
+  body
+}
+
+pub fn Endpoint.next_output(edit self, attempt: Count) -> Output {
+  if attempt != @attempt { return :hang_up(:displaced) }
+
+  frame: Frame = match @link {
+    :down(why) => return :hang_up(why)
+    :dialing => {
+      @link = :awaiting_welcome
+      if @session is some(session) { :resume(session, attempt, @handled) } else { :open }
+    }
+    :awaiting_welcome => return :wait
+    :welcoming(session) => {
+      @link = :up
+      :welcome(session, @handled)
+    }
+    :up => @next_traffic() else return :wait
+    :leaving(reason) => {
+      @link = :down(:session_ended)
+      :end(reason, @handled)
+    }
+  }
+
+  @owes_ack = false
+  :write(frame)
+}
+
+// Messages carry the count too, so acks and messages never hold each other up.
+fn Endpoint.next_traffic(edit self) -> Frame? {
+  if @outbox.next() is some(body) { return :message(@outbox.cursor, body, @handled) }
+  if @owes_ack { :ack(@handled) } else { none }
+}
+
+pub fn Endpoint.disconnect(edit self, attempt: Count) {
+  if attempt != @attempt or @link is :down(_) { return }
+  @link = :down(if @end is none { :disconnected } else { :session_ended })
+}
+
+pub fn Endpoint.close(edit self) {
+  if @end is none { @leave(:closed) }
+}
+
+// Ends the session, and tells the peer if there's a connection that it would hear on.
+fn Endpoint.leave(edit self, reason: Reason) {
+  can_tell = @link is not :down(_) | :dialing
+  @stop(reason, is_from_peer: false)
+  if can_tell { @link = :leaving(reason) }
+}
+
+fn Endpoint.stop(edit self, reason: Reason, is_from_peer: Bool) {
+  @end = End { reason, is_from_peer }
+  @link = :down(:session_ended)
+}
+
+pub fn Endpoint.into_ending(take self) -> Ending {
+  require @end is not none
+
+  End { reason, is_from_peer } = @end else never
+  Ending { reason, is_from_peer, unconfirmed: @outbox.into_unconfirmed() }
+}
+
+table reason_for(mismatch: Mismatch) -> Reason {
+  :not_held   => :message_not_held
+  :never_sent => :message_never_sent
+}
