@@ -1,17 +1,27 @@
 // One end of a session. A client has one of these, and a server has one for each session.
 //
 // A connection is known by its attempt number. Only the latest one is listened to or written to.
+// Time passes only in `advance`, which callers run before anything else.
 
 import ./frames { Frame, Reason, SessionId }
 import ./outbox { Budget, Count, Message, Mismatch, Outbox, Unconfirmed }
 
-pub data Options { budget: Budget = Budget {} }
+// The two ends needn't agree on any of these.
+pub data Options {
+  budget: Budget = Budget {},
+
+  // A connection that's silent for this long is taken for dead. Halfway there, the peer is pinged.
+  drop_after: Duration = 30s,
+
+  // A session expires when nothing has come from the peer for this long, on any connection.
+  expire_after: Duration = 5m,
+} where 0s < drop_after <= expire_after
 
 // What to do next with a connection.
-pub type Output = write(Frame) | wait | hang_up(HangUp)
+pub type Output = write(Frame) | wait_until(MonotonicTime) | hang_up(HangUp)
 
 // Why a connection is of no more use. Unless the session has ended, it can go on over another.
-pub type HangUp = displaced | disconnected | unexpected_frame | session_ended
+pub type HangUp = displaced | disconnected | silent | unexpected_frame | session_ended
 
 pub type SendError = full | too_large | ended(Reason)
 
@@ -40,6 +50,7 @@ pub type Link =
   | leaving(Reason)  // The session has ended, and the peer has yet to be told.
 
 pub type Endpoint {
+  pub readonly options: Options,
   pub readonly outbox: Outbox,
   pub readonly session: SessionId? = none,
   pub readonly attempt: Count = 0,
@@ -49,21 +60,52 @@ pub type Endpoint {
   // How many of the peer's messages have been delivered.
   pub readonly handled: Count = 0,
   owes_ack: Bool = false,
+
+  // The latest time that a caller has given.
+  pub readonly now: MonotonicTime,
+
+  // When the peer was last heard from, or else when this end was made.
+  pub readonly heard_at: MonotonicTime,
+
+  // The same for the latest connection alone.
+  quiet_since: MonotonicTime,
+  has_pinged: Bool = false,
 }
 
 // A client's end, with no session or connection yet.
-pub fn Endpoint.new(options: Options) -> Endpoint { Endpoint { outbox: Outbox(options.budget) } }
+pub fn Endpoint.new(options: Options, now: MonotonicTime) -> Endpoint {
+  Endpoint { options, outbox: Outbox(options.budget), now, heard_at: now, quiet_since: now }
+}
 
 // A server's end, for a client that has just asked for a new session. Its connection is attempt 0,
 // so any attempt to resume is newer.
-pub fn Endpoint.opened(session: SessionId, options: Options) -> Endpoint {
-  Endpoint { ..Endpoint(options), session, link: :welcoming(session) }
+pub fn Endpoint.opened(session: SessionId, options: Options, now: MonotonicTime) -> Endpoint {
+  Endpoint { ..Endpoint(options, now), session, link: :welcoming(session) }
+}
+
+// Tasks can read the clock in one order and call in another, so an earlier time changes nothing.
+pub fn Endpoint.advance(edit self, now: MonotonicTime) {
+  @now = max(@now, now)
+  if @end is none and @now - @heard_at >= @options.expire_after {
+    @stop(:expired, is_from_peer: false)
+  } else if @now - @quiet_since >= @options.drop_after {
+    @drop_link(:silent)
+  }
+}
+
+pub fn Endpoint.expires_at(self) -> MonotonicTime { @heard_at + @options.expire_after }
+
+fn Endpoint.hear(edit self) {
+  @heard_at = @now
+  @quiet_since = @now
+  @has_pinged = false
 }
 
 // Starts a client's next attempt. The old connection is displaced now, and not when the new one is
 // welcomed, so that the count in the greeting is still true when the server reads it.
 pub fn Endpoint.dial(edit self) {
   @attempt += 1
+  @quiet_since = @now
   @link = if @end is none { :dialing } else { :down(:session_ended) }
 }
 
@@ -80,6 +122,7 @@ pub fn Endpoint.resume(edit self, session: SessionId, attempt: Count, handled: C
   }
 
   @link = :welcoming(session)
+  @hear()
 }
 
 pub fn Endpoint.send(edit self, body: [u8]) -> Count fails SendError {
@@ -93,6 +136,7 @@ pub fn Endpoint.send(edit self, body: [u8]) -> Count fails SendError {
 // Returns the frame's message, if it has one and it's the next to be delivered.
 pub fn Endpoint.receive(edit self, attempt: Count, take frame: Frame) -> Message? {
   if attempt != @attempt or @link is :down(_) | :leaving(_) { return none }
+  @hear()
 
   match take frame {
     :welcome(session, handled) if @awaits(session) => @take_welcome(session, handled)
@@ -151,12 +195,12 @@ pub fn Endpoint.next_output(edit self, attempt: Count) -> Output {
       @link = :awaiting_welcome
       if @session is some(session) { :resume(session, attempt, @handled) } else { :open }
     }
-    :awaiting_welcome => return :wait
+    :awaiting_welcome => return :wait_until(@next_deadline())
     :welcoming(session) => {
       @link = :up
       :welcome(session, @handled)
     }
-    :up => @next_traffic() else return :wait
+    :up => @next_traffic() else return :wait_until(@next_deadline())
     :leaving(reason) => {
       @link = :down(:session_ended)
       :end(reason, @handled)
@@ -170,12 +214,29 @@ pub fn Endpoint.next_output(edit self, attempt: Count) -> Output {
 // Messages carry the count too, so acks and messages never hold each other up.
 fn Endpoint.next_traffic(edit self) -> Frame? {
   if @outbox.next() is some(body) { return :message(@outbox.cursor, body, @handled) }
+  if not @has_pinged and @now >= @ping_at() {
+    @has_pinged = true
+    return :ping(@handled)
+  }
+
   if @owes_ack { :ack(@handled) } else { none }
 }
 
+fn Endpoint.ping_at(self) -> MonotonicTime { @quiet_since + @options.drop_after / 2 }
+
+fn Endpoint.next_deadline(self) -> MonotonicTime {
+  if @link is :up and not @has_pinged { return @ping_at() }
+  min(@quiet_since + @options.drop_after, @expires_at())
+}
+
 pub fn Endpoint.disconnect(edit self, attempt: Count) {
-  if attempt != @attempt or @link is :down(_) { return }
-  @link = :down(if @end is none { :disconnected } else { :session_ended })
+  if attempt == @attempt { @drop_link(:disconnected) }
+}
+
+fn Endpoint.drop_link(edit self, why: HangUp) {
+  if @link is not :down(_) {
+    @link = :down(if @end is none { why } else { :session_ended })
+  }
 }
 
 pub fn Endpoint.close(edit self) {

@@ -1,5 +1,7 @@
 const session = SessionId { high: 1, low: 2 }
 
+fn at(elapsed: Duration) -> MonotonicTime { MonotonicTime.distant_past() + elapsed }
+
 // The frames that the latest connection has ready.
 fn Endpoint.drain(edit self) -> List<Frame> {
   var frames = List<Frame>()
@@ -9,7 +11,7 @@ fn Endpoint.drain(edit self) -> List<Frame> {
 
 // A client on its first connection, which has written "a" and "b".
 fn talking_client() -> Endpoint {
-  var client = Endpoint(Options {})
+  var client = Endpoint(Options {}, at(0s))
   client.dial()
   _ = client.drain()
   _ = client.receive(1, :welcome(session, 0))
@@ -22,7 +24,7 @@ fn talking_client() -> Endpoint {
 }
 
 test "a client writes nothing but its greeting until it's welcomed" {
-  var client = Endpoint(Options {})
+  var client = Endpoint(Options {}, at(0s))
   expect client.send("a") == 1
   client.dial()
   expect client.drain() == [:open]
@@ -92,8 +94,55 @@ test "the peer's last count settles what it can, unless it's impossible" {
 }
 
 test "a late greeting changes nothing at the server" {
-  var server = Endpoint.opened(session, Options {})
+  var server = Endpoint.opened(session, Options {}, at(0s))
   server.resume(session, 3, 0)
   expect server.resume(session, each(2, 3), 99) fails :superseded
   expect server.drain() == [:welcome(session, 0)]
+}
+
+test "a silent connection is pinged once, and then dropped" {
+  var client = talking_client()
+  expect client.next_output(1) == :wait_until(at(15s))
+  client.advance(at(15s))
+  expect client.drain() == [:ping(0)]
+  expect client.next_output(1) == :wait_until(at(30s))
+  client.advance(at(30s))
+  expect client.next_output(1) == :hang_up(:silent)
+  expect client.end is none
+}
+
+test "a ping is answered, and keeps the connection alive" {
+  var client = talking_client()
+  client.advance(at(29s))
+  _ = client.receive(1, :ping(0))
+  expect client.drain() == [:ack(0)]
+  expect client.next_output(1) == :wait_until(at(44s))
+}
+
+test "attempts that nobody answers don't put off the expiry" {
+  var client = talking_client()
+  client.advance(at(5m - 1us))
+  client.dial()
+  expect client.drain() == [:resume(session, 2, 0)]
+  expect client.next_output(2) == :wait_until(at(5m))
+  client.advance(at(5m))
+  expect client.next_output(2) == :hang_up(:session_ended)
+  ending = client.into_ending()
+  expect ending.reason == :expired and ending.unconfirmed.size == 2
+}
+
+test "frames on a displaced connection don't put off the expiry" {
+  var client = talking_client()
+  client.dial()
+  client.advance(at(20s))
+  _ = client.receive(1, :ack(0))
+  expect client.expires_at() == at(5m)
+}
+
+test "a time that's out of order doesn't turn the clock back" {
+  var client = talking_client()
+  client.advance(at(20s))
+  client.advance(at(10s))
+  _ = client.receive(1, :ack(0))
+  expect client.expires_at() == at(20s + 5m)
 }
