@@ -1,17 +1,35 @@
 // Keeps one conversation alive across broken connections.
+//
+// The package does no input or output, and reads no clock. Each end tells it about messages,
+// connections and the time, and asks it what to write.
 
 pub module
 
 must only panic explicitly
 
+import ./src/client
+import ./src/endpoint
 import ./src/frames
 import ./src/outbox
 
+pub type Client = client.Client
+pub type ClientConnection = client.ClientConnection
+
+pub type Options = endpoint.Options
+pub type Budget = outbox.Budget
+
 pub type Message = outbox.Message
 pub type Count = outbox.Count
-pub type Budget = outbox.Budget
-pub type Unconfirmed = outbox.Unconfirmed
+pub type SendError = endpoint.SendError
 
 pub type Frame = frames.Frame
-pub type Reason = frames.Reason
 pub type SessionId = frames.SessionId
+pub type Output = endpoint.Output
+pub type HangUp = endpoint.HangUp
+
+pub type Status = endpoint.Status
+pub type State = endpoint.State
+
+pub type Ending = endpoint.Ending
+pub type Reason = frames.Reason
+pub type Unconfirmed = outbox.Unconfirmed

@@ -38,6 +38,26 @@ pub SendError is Shown {
 // How a session ended, and every message that the peer isn't known to have handled, oldest first.
 pub data Ending { reason: Reason, is_from_peer: Bool, unconfirmed: List<Unconfirmed> }
 
+pub type State = connecting | connected | disconnected | ended(Reason)
+
+pub data Status {
+  state: State,
+
+  // The number of this end's latest message, and of the latest that the peer has confirmed.
+  sent: Count,
+  confirmed: Count,
+
+  // How many of the peer's messages have been delivered.
+  handled: Count,
+
+  // How much of the budget is in use.
+  held_messages: Size,
+  held_bytes: Size,
+
+  // When the session expires, unless the peer is heard from first.
+  expires_at: MonotonicTime,
+}
+
 pub data End { reason: Reason, is_from_peer: Bool }
 
 // The state of the latest connection.
@@ -64,7 +84,7 @@ pub type Endpoint {
   // The latest time that a caller has given.
   pub readonly now: MonotonicTime,
 
-  // When the peer was last heard from, or else when this end was made.
+  // When the peer was last heard from, or else when this end was first used.
   pub readonly heard_at: MonotonicTime,
 
   // The same for the latest connection alone.
@@ -83,15 +103,25 @@ pub fn Endpoint.opened(session: SessionId, options: Options, now: MonotonicTime)
   Endpoint { ..Endpoint(options, now), session, link: :welcoming(session) }
 }
 
+// A client's end for its next session. The attempts count on, so that a connection left over from
+// this session can't be taken for one of the next.
+pub fn Endpoint.successor(self) -> Endpoint {
+  Endpoint { ..Endpoint(@options, @now), attempt: @attempt, link: :down(:session_ended) }
+}
+
 // Tasks can read the clock in one order and call in another, so an earlier time changes nothing.
 pub fn Endpoint.advance(edit self, now: MonotonicTime) {
   @now = max(@now, now)
+  if @is_unused() { @heard_at = @now }
   if @end is none and @now - @heard_at >= @options.expire_after {
     @stop(:expired, is_from_peer: false)
   } else if @now - @quiet_since >= @options.drop_after {
     @drop_link(:silent)
   }
 }
+
+// A client with no session and no messages has nothing that could expire.
+fn Endpoint.is_unused(self) -> Bool { @session is none and @outbox.accepted == 0 }
 
 pub fn Endpoint.expires_at(self) -> MonotonicTime { @heard_at + @options.expire_after }
 
@@ -260,6 +290,28 @@ pub fn Endpoint.into_ending(take self) -> Ending {
 
   End { reason, is_from_peer } = @end else never
   Ending { reason, is_from_peer, unconfirmed: @outbox.into_unconfirmed() }
+}
+
+pub fn Endpoint.status(self) -> Status {
+  Status {
+    state: @state(),
+    sent: @outbox.accepted,
+    confirmed: @outbox.released,
+    handled: @handled,
+    held_messages: @outbox.held.size,
+    held_bytes: @outbox.held_bytes,
+    expires_at: @expires_at(),
+  }
+}
+
+fn Endpoint.state(self) -> State {
+  if @end is some(end) { return :ended(end.reason) }
+
+  match @link {
+    :dialing | :awaiting_welcome | :welcoming(_) => :connecting
+    :up => :connected
+    :down(_) | :leaving(_) => :disconnected
+  }
 }
 
 table reason_for(mismatch: Mismatch) -> Reason {

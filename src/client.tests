@@ -1,0 +1,81 @@
+import ./outbox { Budget, Unconfirmed }
+
+const session = SessionId { high: 1, low: 2 }
+
+fn at(elapsed: Duration) -> MonotonicTime { MonotonicTime.distant_past() + elapsed }
+
+fn Client.connect_and_be_welcomed(edit self, now: MonotonicTime) -> ClientConnection {
+  connection = @connect(now)
+  _ = @next_output(connection, now)
+  _ = @receive(connection, :welcome(session, 0), now)
+  connection
+}
+
+test "the status follows a session from start to end" {
+  var client = Client()
+  expect client.status().state == :disconnected and client.session() is none
+  _ = client.connect(at(0s))
+  expect client.status().state == :connecting
+  connection = client.connect_and_be_welcomed(at(1s))
+  for body in ["one", "three"] { client.send(body, at(1s)) }
+  _ = client.next_output(connection, at(1s))
+  _ = client.receive(connection, :message(1, ['x'], 1), at(2s))
+  expect client.session() == session
+
+  expect client.status() == Status {
+    state: :connected,
+    sent: 2,
+    confirmed: 1,
+    handled: 1,
+    held_messages: 1,
+    held_bytes: 5,
+    expires_at: at(2s + 5m),
+  }
+
+  client.close(at(3s))
+  expect client.status().state == :ended(:closed)
+  expect client.next_output(connection, at(3s)) == :write(:end(:closed, 1))
+  expect client.next_output(connection, at(3s)) == :hang_up(:session_ended)
+}
+
+test "a client that never connects gets its messages back, once" {
+  var client = Client()
+  client.send("a", at(1m))
+  expect client.take_ending(at(6m - 1us)) is none
+  expect client.send("b", at(6m)) fails :ended(:expired)
+  expect client.next_output(client.connect(at(6m)), at(6m)) == :hang_up(:session_ended)
+
+  expect client.take_ending(at(6m)) == Ending {
+    reason: :expired,
+    is_from_peer: false,
+    unconfirmed: [Unconfirmed { number: 1, body: ['a'], was_written: false }],
+  }
+
+  expect client.take_ending(at(6m)) is none
+}
+
+test "a client that isn't in use doesn't expire" {
+  var client = Client()
+  client.disconnect(client.connect(at(0s)))
+  expect client.take_ending(at(1h)) is none
+  expect client.send("a", at(2h)) == 1
+  expect client.status().expires_at == at(2h + 5m)
+}
+
+test "a connection of an old session can't deliver into the next one" {
+  var client = Client()
+  stale = client.connect_and_be_welcomed(at(0s))
+  _ = client.take_ending(at(1h))
+  fresh = client.connect(at(1h))
+  expect client.next_output(fresh, at(1h)) == :write(:open)
+  _ = client.receive(fresh, :welcome(SessionId { high: 3, low: 4 }, 0), at(1h))
+  expect client.receive(stale, :message(1, ['x'], 0), at(1h)) is none
+  expect client.receive(fresh, :message(1, ['y'], 0), at(1h)) == ['y']
+}
+
+test "send says whether waiting would help" {
+  var client = Client(Options { budget: Budget { bytes: 3 } })
+  expect client.send("abcd", at(0s)) fails :too_large
+  expect client.send("abc", at(0s)) == 1
+  expect client.send("d", at(0s)) fails :full
+}
