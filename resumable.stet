@@ -11,9 +11,15 @@ import ./src/client
 import ./src/endpoint
 import ./src/frames
 import ./src/outbox
+import ./src/server
 
 pub type Client = client.Client
 pub type ClientConnection = client.ClientConnection
+
+pub type Server = server.Server
+pub type ServerConnection = server.ServerConnection
+pub type Accepted = server.Accepted
+pub type Refusal = server.Refusal
 
 pub type Options = endpoint.Options
 pub type Budget = outbox.Budget

@@ -1,0 +1,134 @@
+// The end that takes connections, for any number of sessions.
+
+import ./endpoint { Ending, Endpoint, Options, Output, SendError, Status }
+import ./frames { Frame, Reason, SessionId }
+import ./outbox { Count, Message }
+
+pub type Server { options: Options, sessions: Map<SessionId, Endpoint> = Map() }
+
+// Stands for one of a Server's connections. Keep it beside the socket.
+pub type ServerConnection { pub readonly session: SessionId, attempt: Count }
+
+pub ServerConnection is Equal
+
+// `displaced` is the session's older connection, if that still looked alive. Close its socket.
+pub data Accepted { connection: ServerConnection, is_new: Bool, displaced: ServerConnection? }
+
+// A connection that can't have its session. Write `farewell()` to it, and close it.
+pub data Refusal { reason: Reason, handled: Count = 0 }
+
+pub Refusal is Shown {
+  fn text(self) -> Text { @reason.explanation }
+}
+
+pub fn Refusal.farewell(self) -> Frame { :end(@reason, @handled) }
+
+// Each session gets these options, and so a budget of its own.
+pub fn Server.new(options: Options = Options {}) -> Server { Server { options } }
+
+// Takes the first frame of a connection. If it asks for a new session, that gets `fresh_id`, which
+// has to be random and never used before. The server chooses ids, so that a greeting that arrives
+// twice can't start a forgotten session over, and have its messages delivered again.
+pub fn Server.accept(
+  edit self,
+  greeting: Frame,
+  fresh_id: SessionId,
+  now: MonotonicTime,
+) -> Accepted fails Refusal {
+  match greeting {
+    :open => @open(fresh_id, now)
+    :resume(session, attempt, handled) =>
+      @resume(ServerConnection { session, attempt }, handled, now)
+    else => fail Refusal { reason: :bad_greeting }
+  }
+}
+
+fn Server.open(edit self, session: SessionId, now: MonotonicTime) -> Accepted {
+  if @sessions.has(session) { panic("Server.accept needs an id that isn't in use") }
+  @sessions[session] = Endpoint.opened(session, @options, now)
+  Accepted { connection: ServerConnection { session, attempt: 0 }, is_new: true, displaced: none }
+}
+
+fn Server.resume(
+  edit self,
+  connection: ServerConnection,
+  handled: Count,
+  now: MonotonicTime,
+) -> Accepted fails Refusal {
+  session = connection.session
+  edit endpoint = @sessions.get(session) else fail Refusal { reason: :unknown_session }
+  endpoint.advance(now)
+  older = ServerConnection { session, attempt: endpoint.attempt }
+  was_connected = endpoint.link is not :down(_)
+
+  endpoint.resume(session, connection.attempt, handled) catch reason {
+    fail Refusal { reason, handled: endpoint.handled }
+  }
+
+  Accepted { connection, is_new: false, displaced: if was_connected { older } else { none } }
+}
+
+// Queues a message, whether or not the session has a connection, and returns its number.
+pub fn Server.send(edit self, session: SessionId, body: [u8], now: MonotonicTime) -> ignorable Count
+    fails SendError {
+  edit endpoint = @sessions.get(session) else fail :ended(:unknown_session)
+  endpoint.advance(now)
+  endpoint.send(body)
+}
+
+// Takes a frame that was read from a connection, and returns the message to deliver, if any. From
+// then on that message counts as handled.
+pub fn Server.receive(
+  edit self,
+  connection: ServerConnection,
+  take frame: Frame,
+  now: MonotonicTime,
+) -> Message? {
+  edit endpoint = try @sessions.get(connection.session)
+  endpoint.advance(now)
+  endpoint.receive(connection.attempt, frame)
+}
+
+// Says what to do next with a connection. Ask again after each write, and after any other call
+// about its session.
+pub fn Server.next_output(edit self, connection: ServerConnection, now: MonotonicTime) -> Output {
+  edit endpoint = @sessions.get(connection.session) else return :hang_up(:session_ended)
+  endpoint.advance(now)
+  endpoint.next_output(connection.attempt)
+}
+
+// Reports that a connection broke. It's harmless if that one was already displaced.
+pub fn Server.disconnect(edit self, connection: ServerConnection) {
+  edit endpoint = @sessions.get(connection.session) else return
+  endpoint.disconnect(connection.attempt)
+}
+
+// Ends a session without waiting for messages to be confirmed. Its connection's next output tells
+// the client.
+pub fn Server.close(edit self, session: SessionId, now: MonotonicTime) {
+  edit endpoint = @sessions.get(session) else return
+  endpoint.advance(now)
+  endpoint.close()
+}
+
+// Forgets the sessions that have ended, and returns each with its unconfirmed messages. One that
+// has yet to tell its client stays until it has, or until its connection is lost.
+//
+// Nothing else frees a session, so call this every few seconds. It visits every session.
+pub fn Server.take_endings(edit self, now: MonotonicTime) -> List<(SessionId, Ending)> {
+  var over = List<SessionId>()
+  for session, edit endpoint in @sessions {
+    endpoint.advance(now)
+    if endpoint.end is not none and endpoint.link is :down(_) { over.push(session) }
+  }
+
+  over.map(session => {
+    endpoint = @sessions.swap_remove(session) else panic("it was just found")
+    (session, endpoint.into_ending())
+  })
+}
+
+// How a session stood at the latest time that it was given, or none if it's unknown.
+pub fn Server.status(self, session: SessionId) -> Status? { @sessions.get(session)?.status() }
+
+pub fn Server.session_count(self) -> Size { @sessions.size }

@@ -1,0 +1,90 @@
+const ann = SessionId { high: 0, low: 1 }
+const bo = SessionId { high: 0, low: 2 }
+const spare = SessionId { high: 0, low: 3 }
+
+fn at(elapsed: Duration) -> MonotonicTime { MonotonicTime.distant_past() + elapsed }
+
+fn Server.drain(edit self, connection: ServerConnection) -> List<Frame> {
+  var frames = List<Frame>()
+  while @next_output(connection, at(0s)) is :write(frame) { frames.push(frame) }
+  frames
+}
+
+// Opens a session that has written "a" and "b", and handled one message.
+fn Server.start_talking(edit self, session: SessionId) -> ServerConnection {
+  connection = @accept(:open, session, at(0s)).connection
+  for body in ["a", "b"] { @send(session, body, at(0s)) }
+  _ = @drain(connection)
+  _ = @receive(connection, :message(1, ['x'], 0), at(0s))
+  connection
+}
+
+test "a resumption displaces the half-dead connection, and replays the difference" {
+  var server = Server()
+  older = server.start_talking(ann)
+  accepted = server.accept(:resume(ann, 2, 1), spare, at(1s))
+  expect accepted.displaced == older and not accepted.is_new
+  server.disconnect(older)
+  expect server.drain(accepted.connection) == [:welcome(ann, 1), :message(2, ['b'], 1)]
+  expect server.receive(older, :message(2, ['y'], 0), at(1s)) is none
+  expect server.next_output(older, at(1s)) == :hang_up(:displaced)
+  expect server.receive(accepted.connection, :message(2, ['y'], 1), at(1s)) == ['y']
+}
+
+test "a connection that's known to be lost isn't reported as displaced" {
+  var server = Server()
+  server.disconnect(server.start_talking(ann))
+  expect server.accept(:resume(ann, 2, 0), spare, at(1s)).displaced is none
+}
+
+test "a refusal gives the reason, and the count that settles the client's messages" {
+  var server = Server()
+  _ = server.receive(server.start_talking(ann), :ack(1), at(0s))
+
+  (count, now, reason) = each(
+    (0, at(1s), Reason.message_not_held),
+    (3, at(1s), Reason.message_never_sent),
+    (1, at(5m), Reason.expired),
+  )
+
+  expect server.accept(:resume(ann, 2, count), spare, now) fails Refusal { reason, handled: 1 }
+  expect server.accept(:resume(ann, 3, 1), spare, now) fails Refusal { reason, handled: 1 }
+  [(_, ending)] = server.take_endings(now) else panic("one session has ended")
+  expect ending.reason == reason and ending.unconfirmed.map(message => message.body) == [['b']]
+}
+
+test "a stranger is refused, and leaves nothing behind" {
+  var server = Server()
+  expect server.accept(:resume(ann, 1, 0), spare, at(0s)) fails Refusal {
+    reason: :unknown_session,
+    ..,
+  }
+
+  expect server.accept(:ack(0), spare, at(0s)) fails Refusal { reason: :bad_greeting, .. }
+  expect server.send(ann, "a", at(0s)) fails :ended(:unknown_session)
+  expect server.session_count() == 0 and server.status(ann) is none
+}
+
+test "sessions expire one by one, and each is handed back once" {
+  var server = Server()
+  connection = server.start_talking(ann)
+  _ = server.start_talking(bo)
+  _ = server.accept(:resume(bo, 2, 2), spare, at(1m))
+  expect server.take_endings(at(5m - 1us)) == []
+  [(session, ending)] = server.take_endings(at(5m)) else panic("one session has ended")
+  expect session == ann and ending.reason == :expired and ending.unconfirmed.size == 2
+  expect server.take_endings(at(5m)) == []
+  expect server.next_output(connection, at(5m)) == :hang_up(:session_ended)
+  expect server.status(bo)?.confirmed == 2
+}
+
+test "a closed session waits to tell its client, but not for ever" {
+  var server = Server()
+  connection = server.start_talking(ann)
+  _ = server.start_talking(bo)
+  for session in [ann, bo] { server.close(session, at(0s)) }
+  expect server.take_endings(at(0s)) == []
+  expect server.drain(connection) == [:end(:closed, 1)]
+  expect server.take_endings(at(0s)).map(((session, _)) => session) == [ann]
+  expect server.take_endings(at(30s)).map(((session, _)) => session) == [bo]
+}
