@@ -26,6 +26,7 @@ pub type Budget = outbox.Budget
 
 pub type Message = outbox.Message
 pub type Count = outbox.Count
+pub type Sent = endpoint.Sent
 pub type SendError = endpoint.SendError
 
 pub type Frame = frames.Frame

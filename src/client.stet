@@ -1,6 +1,6 @@
 // The end of a session that makes the connections.
 
-import ./endpoint { Ending, Endpoint, Options, Output, SendError, Status }
+import ./endpoint { Ending, Endpoint, Options, Output, SendError, Sent, Status }
 import ./frames { Frame, SessionId }
 import ./outbox { Count, Message }
 
@@ -27,6 +27,13 @@ pub fn Client.connect(edit self, now: MonotonicTime) -> ClientConnection {
 pub fn Client.send(edit self, body: [u8], now: MonotonicTime) -> ignorable Count fails SendError {
   @endpoint.advance(now)
   @endpoint.send(body)
+}
+
+// Like `send`, but makes room by handing back the oldest messages that have been written. If the
+// server turns out to need one of them, the session can't be resumed.
+pub fn Client.send_evicting(edit self, body: [u8], now: MonotonicTime) -> Sent fails SendError {
+  @endpoint.advance(now)
+  @endpoint.send_evicting(body)
 }
 
 // Takes a frame that was read from a connection, and returns the message to deliver, if any. From

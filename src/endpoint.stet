@@ -35,6 +35,9 @@ pub SendError is Shown {
   }
 }
 
+// A message's number, and the older ones that were given up to make room for it.
+pub data Sent { number: Count, evicted: List<Unconfirmed> }
+
 // How a session ended, and every message that the peer isn't known to have handled, oldest first.
 pub data Ending { reason: Reason, is_from_peer: Bool, unconfirmed: List<Unconfirmed> }
 
@@ -156,11 +159,22 @@ pub fn Endpoint.resume(edit self, session: SessionId, attempt: Count, handled: C
 }
 
 pub fn Endpoint.send(edit self, body: [u8]) -> Count fails SendError {
-  if @end is some(end) { fail :ended(end.reason) }
-  if body.size > @outbox.budget.bytes { fail :too_large }
+  @check_sendable(body)
   if not @outbox.has_room(body.size) { fail :full }
   @outbox.push(body)
   @outbox.accepted
+}
+
+pub fn Endpoint.send_evicting(edit self, body: [u8]) -> Sent fails SendError {
+  @check_sendable(body)
+  evicted = @outbox.make_room(body.size) else fail :full
+  @outbox.push(body)
+  Sent { number: @outbox.accepted, evicted }
+}
+
+fn Endpoint.check_sendable(self, body: [u8]) fails SendError {
+  if @end is some(end) { fail :ended(end.reason) }
+  if body.size > @outbox.budget.bytes { fail :too_large }
 }
 
 // Returns the frame's message, if it has one and it's the next to be delivered.
@@ -296,7 +310,7 @@ pub fn Endpoint.status(self) -> Status {
   Status {
     state: @state(),
     sent: @outbox.accepted,
-    confirmed: @outbox.released,
+    confirmed: @outbox.confirmed,
     handled: @handled,
     held_messages: @outbox.held.size,
     held_bytes: @outbox.held_bytes,

@@ -6,7 +6,7 @@ pub type Message = List<u8>
 pub type Count = Size
 
 // How much a session may hold for replay, at one end. Only the messages' own bytes are counted.
-pub data Budget { messages: Size = 10_000, bytes: Size = 1 << 20 }
+pub data Budget { messages: Size = 10_000, bytes: Size = 1 << 20 } where messages >= 1
 
 // Why a peer's count can't be carried on from.
 pub type Mismatch = not_held | never_sent
@@ -20,8 +20,9 @@ pub type Outbox {
   pub readonly held: Deque<Message> = Deque(),
   pub readonly held_bytes: Size = 0,
   pub readonly accepted: Count = 0,
+  pub readonly confirmed: Count = 0,
 
-  // The oldest messages, which aren't held any more.
+  // The oldest messages, which aren't held any more, since they were confirmed or evicted.
   pub readonly released: Count = 0,
 
   // How far the latest connection has got. It goes back when a session resumes.
@@ -33,7 +34,7 @@ pub type Outbox {
   // Every message that was ever accepted.
   pub readonly log: ProofOnly<List<Message>> = proof_only([]),
 }
-  claim @released <= @cursor <= @written <= @accepted
+  claim @confirmed <= @released <= @cursor <= @written <= @accepted
   claim @log.size == @accepted and @held.size == @accepted - @released
   claim @held.items() == @log[@released..]
   claim @held_bytes == @held.items().sum(message => message.size)
@@ -68,6 +69,7 @@ pub fn Outbox.confirm(edit self, handled: Count) fails Mismatch {
   if handled > @written { fail :never_sent }
   @cursor = max(@cursor, handled)
   while @released < handled { _ = @release_oldest() }
+  @confirmed = max(@confirmed, handled)
 }
 
 // Carries on from the count that the peer gave on a new connection.
@@ -75,6 +77,27 @@ pub fn Outbox.rewind(edit self, handled: Count) fails Mismatch {
   if handled < @released { fail :not_held }
   @confirm(handled)
   @cursor = handled
+}
+
+// Evicts as few of the oldest messages as will make room, and returns them. Only those before the
+// cursor can go: the peer certainly lacks the others, so the session couldn't go on without them.
+// If that isn't enough, it evicts nothing and returns none.
+pub fn Outbox.make_room(edit self, size: Size) -> List<Unconfirmed>? {
+  count = try @evictions_needed(size)
+  var evicted = List<Unconfirmed>()
+  for _ in 0..count { evicted.push(@release_oldest()) }
+  evicted
+}
+
+fn Outbox.evictions_needed(self, size: Size) -> Size? {
+  var count: Size = 0, bytes_left = @held_bytes
+  while @held.size - count >= @budget.messages or bytes_left + size > @budget.bytes {
+    if @released + count == @cursor { return none }
+    bytes_left -= @held[count].size
+    count += 1
+  }
+
+  count
 }
 
 fn Outbox.release_oldest(edit self) -> Unconfirmed {

@@ -53,3 +53,19 @@ test "what's handed back says whether it may have arrived" {
     Unconfirmed { number: 3, body: ['c'], was_written: false },
   ]
 }
+
+test "making room evicts no more than it must, and never an unwritten message" {
+  var outbox = Outbox(Budget { bytes: 4 })
+  for body in ["a", "b", "c"] { outbox.push(body) }
+  for _ in 0..2 { _ = outbox.next() }
+  expect outbox.make_room(1) == []
+  expect outbox.make_room(4) is none and outbox.held.size == 3
+  expect outbox.make_room(2) == [Unconfirmed { number: 1, body: ['a'], was_written: true }]
+  expect outbox.confirmed == 0
+}
+
+test "a message that's waiting to be replayed isn't evicted" {
+  var outbox = partly_written()
+  outbox.rewind(0)
+  expect outbox.make_room(outbox.budget.bytes - 2) is none
+}

@@ -1,6 +1,6 @@
 // The end that takes connections, for any number of sessions.
 
-import ./endpoint { Ending, Endpoint, Options, Output, SendError, Status }
+import ./endpoint { Ending, Endpoint, Options, Output, SendError, Sent, Status }
 import ./frames { Frame, Reason, SessionId }
 import ./outbox { Count, Message }
 
@@ -74,6 +74,15 @@ pub fn Server.send(edit self, session: SessionId, body: [u8], now: MonotonicTime
   edit endpoint = @sessions.get(session) else fail :ended(:unknown_session)
   endpoint.advance(now)
   endpoint.send(body)
+}
+
+// Like `send`, but makes room by handing back the oldest messages that have been written. If the
+// client turns out to need one of them, the session can't be resumed.
+pub fn Server.send_evicting(edit self, session: SessionId, body: [u8], now: MonotonicTime) -> Sent
+    fails SendError {
+  edit endpoint = @sessions.get(session) else fail :ended(:unknown_session)
+  endpoint.advance(now)
+  endpoint.send_evicting(body)
 }
 
 // Takes a frame that was read from a connection, and returns the message to deliver, if any. From

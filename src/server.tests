@@ -1,3 +1,5 @@
+import ./outbox { Budget }
+
 const ann = SessionId { high: 0, low: 1 }
 const bo = SessionId { high: 0, low: 2 }
 const spare = SessionId { high: 0, low: 3 }
@@ -87,4 +89,22 @@ test "a closed session waits to tell its client, but not for ever" {
   expect server.drain(connection) == [:end(:closed, 1)]
   expect server.take_endings(at(0s)).map(((session, _)) => session) == [ann]
   expect server.take_endings(at(30s)).map(((session, _)) => session) == [bo]
+}
+
+test "after an eviction, only a client that got the message can resume" {
+  var server = Server(Options { budget: Budget { messages: 2 } })
+  for session in [ann, bo] {
+    _ = server.start_talking(session)
+    expect server.send(session, "c", at(0s)) fails :full
+    sent = server.send_evicting(session, "c", at(0s))
+    expect sent.number == 3 and sent.evicted.map(message => message.body) == [['a']]
+  }
+
+  connection = server.accept(:resume(ann, 2, 1), spare, at(1s)).connection
+  expect server.drain(connection).size == 3
+
+  expect server.accept(:resume(bo, 2, 0), spare, at(1s)) fails Refusal {
+    reason: :message_not_held,
+    ..,
+  }
 }
