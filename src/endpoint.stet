@@ -300,9 +300,7 @@ fn Endpoint.stop(edit self, reason: Reason, is_from_peer: Bool) {
 }
 
 pub fn Endpoint.into_ending(take self) -> Ending {
-  require @end is not none
-
-  End { reason, is_from_peer } = @end else never
+  End { reason, is_from_peer } = @end else panic("only a session that has ended is given up")
   Ending { reason, is_from_peer, unconfirmed: @outbox.into_unconfirmed() }
 }
 

@@ -40,6 +40,15 @@ pub type Outbox {
   claim @held_bytes == @held.items().sum(message => message.size)
   claim @held.size <= @budget.messages and @held_bytes <= @budget.bytes
 
+// Whether `back` is exactly the messages that come after the first `from`, up to number `to`.
+pub spec fn Outbox.hands_back(self, back: [Unconfirmed], from: Int, to: Int) -> Bool {
+  0 <= from and to <= @log.size and back.size == to - from and every index, message in back {
+    message.number == from + index + 1
+      and message.body == @log[from + index]
+      and message.was_written == (message.number <= @written)
+  }
+}
+
 pub fn Outbox.new(budget: Budget) -> Outbox { Outbox { budget } }
 
 pub fn Outbox.has_room(self, size: Size) -> Bool {
@@ -83,6 +92,12 @@ pub fn Outbox.rewind(edit self, handled: Count) fails Mismatch {
 // cursor can go: the peer certainly lacks the others, so the session couldn't go on without them.
 // If that isn't enough, it evicts nothing and returns none.
 pub fn Outbox.make_room(edit self, size: Size) -> List<Unconfirmed>? {
+  claim if result is some(evicted) {
+    @has_room(size) and @hands_back(evicted, old @released, @released)
+  } else {
+    identical(self, old self)
+  }
+
   count = try @evictions_needed(size)
   var evicted = List<Unconfirmed>()
   for _ in 0..count { evicted.push(@release_oldest()) }
@@ -90,8 +105,16 @@ pub fn Outbox.make_room(edit self, size: Size) -> List<Unconfirmed>? {
 }
 
 fn Outbox.evictions_needed(self, size: Size) -> Size? {
+  claim if result is some(needed) {
+    @released + needed <= @cursor
+      and @held.size - needed < @budget.messages
+      and @held.items()[needed..].sum(message => message.size) + size <= @budget.bytes
+  }
+
   var count: Size = 0, bytes_left = @held_bytes
   while @held.size - count >= @budget.messages or bytes_left + size > @budget.bytes {
+    invariant bytes_left == @held.items()[count..].sum(message => message.size)
+
     if @released + count == @cursor { return none }
     bytes_left -= @held[count].size
     count += 1
@@ -111,6 +134,8 @@ fn Outbox.release_oldest(edit self) -> Unconfirmed {
 
 // Gives up every message that's still held, oldest first.
 pub fn Outbox.into_unconfirmed(take self) -> List<Unconfirmed> {
+  claim (old self).hands_back(result, old @released, old @accepted)
+
   var unconfirmed = List<Unconfirmed>()
   for index, body in @held {
     number = @released + index + 1
