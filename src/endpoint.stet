@@ -94,9 +94,31 @@ pub type Endpoint {
   quiet_since: MonotonicTime,
   has_pinged: Bool = false,
 }
+  // A session that has ended can only say goodbye, and stays ended.
+  claim if @end is none { @link is not :leaving(_) } else { @link is :down(_) | :leaving(_) }
+  claim every pub method {
+    if old @end is not none { @end == old @end }
+  }
+
+  // A displaced connection never becomes the latest again.
+  claim every pub method { @attempt >= old @attempt }
+
+  claim every pub method {
+    @options == old @options and @outbox.budget == old @outbox.budget
+  }
+  claim every pub method except [advance, receive, resume] { @heard_at == old @heard_at }
+  claim every pub method except [receive] { @handled == old @handled }
+  claim every pub method except [send, send_evicting] { @outbox.log == old @outbox.log }
+
+  // A message is only let go when it's confirmed, or evicted and handed back.
+  claim every pub method except [send_evicting] {
+    @outbox.released == max(old @outbox.released, @outbox.confirmed)
+  }
 
 // A client's end, with no session or connection yet.
 pub fn Endpoint.new(options: Options, now: MonotonicTime) -> Endpoint {
+  claim result.outbox.budget == options.budget
+
   Endpoint { options, outbox: Outbox(options.budget), now, heard_at: now, quiet_since: now }
 }
 
@@ -114,6 +136,17 @@ pub fn Endpoint.successor(self) -> Endpoint {
 
 // Tasks can read the clock in one order and call in another, so an earlier time changes nothing.
 pub fn Endpoint.advance(edit self, now: MonotonicTime) {
+  // The session expires exactly when the peer has been silent for long enough.
+  spec silence = max(old @now, now) - old @heard_at
+  spec is_in_use = old @session is not none or old @outbox.log.size > 0
+  spec is_overdue = is_in_use and silence >= old @options.expire_after
+
+  claim @now == max(old @now, now)
+  claim @heard_at == if is_in_use { old @heard_at } else { @now }
+  claim if old @end is none {
+    if is_overdue { @has_ended(:expired) } else { @end is none }
+  }
+
   @now = max(@now, now)
   if @is_unused() { @heard_at = @now }
   if @end is none and @now - @heard_at >= @options.expire_after {
@@ -137,6 +170,8 @@ fn Endpoint.hear(edit self) {
 // Starts a client's next attempt. The old connection is displaced now, and not when the new one is
 // welcomed, so that the count in the greeting is still true when the server reads it.
 pub fn Endpoint.dial(edit self) {
+  claim @attempt > old @attempt
+
   @attempt += 1
   @quiet_since = @now
   @link = if @end is none { :dialing } else { :down(:session_ended) }
@@ -144,6 +179,14 @@ pub fn Endpoint.dial(edit self) {
 
 // Takes a client's request to resume, at the server.
 pub fn Endpoint.resume(edit self, session: SessionId, attempt: Count, handled: Count) fails Reason {
+  claim if old @end is not none or attempt <= old @attempt {
+    fails and identical(self, old self)
+  } else {
+    @attempt == attempt and @took_count(old @outbox, handled) and succeeds == (@end is none)
+  }
+
+  claim if succeeds { @heard_at == old @now }
+
   if @end is some(end) { fail end.reason }
 
   // A greeting that was delayed has an old count, which mustn't end a session that has moved on.
@@ -159,6 +202,16 @@ pub fn Endpoint.resume(edit self, session: SessionId, attempt: Count, handled: C
 }
 
 pub fn Endpoint.send(edit self, body: [u8]) -> Count fails SendError {
+  spec fits = old @outbox.held.size < old @outbox.budget.messages
+    and old @outbox.held_bytes + body.size <= old @outbox.budget.bytes
+
+  claim succeeds == (@end is none and fits)
+  claim if succeeds {
+    @outbox.log == old @outbox.log + [body] and result == @outbox.log.size
+  } else {
+    identical(self, old self)
+  }
+
   @check_sendable(body)
   if not @outbox.has_room(body.size) { fail :full }
   @outbox.push(body)
@@ -166,6 +219,14 @@ pub fn Endpoint.send(edit self, body: [u8]) -> Count fails SendError {
 }
 
 pub fn Endpoint.send_evicting(edit self, body: [u8]) -> Sent fails SendError {
+  claim if succeeds {
+    @outbox.log == old @outbox.log + [body]
+      and result.number == @outbox.log.size
+      and @outbox.hands_back(result.evicted, old @outbox.released, @outbox.released)
+  } else {
+    identical(self, old self)
+  }
+
   @check_sendable(body)
   evicted = @outbox.make_room(body.size) else fail :full
   @outbox.push(body)
@@ -179,6 +240,28 @@ fn Endpoint.check_sendable(self, body: [u8]) fails SendError {
 
 // Returns the frame's message, if it has one and it's the next to be delivered.
 pub fn Endpoint.receive(edit self, attempt: Count, take frame: Frame) -> Message? {
+  spec is_latest = attempt == old @attempt
+
+  // A displaced connection delivers nothing, and changes nothing.
+  claim if not is_latest { result is none and identical(self, old self) }
+
+  // The next message is delivered, and no other.
+  claim if is_latest
+      and old @link is :up
+      and old frame is :message(number, body, count)
+      and number == old @handled + 1
+      and count <= old @outbox.written {
+    result == body and @handled == number
+  } else {
+    result is none and @handled == old @handled
+  }
+
+  claim if is_latest and old frame is :welcome(session, count) and (old self).awaits(session) {
+    @took_count(old @outbox, count)
+  }
+
+  claim if is_latest and old @link is :up | :awaiting_welcome { @heard_at == old @now }
+
   if attempt != @attempt or @link is :down(_) | :leaving(_) { return none }
   @hear()
 
@@ -206,16 +289,22 @@ fn Endpoint.awaits(self, session: SessionId) -> Bool {
 }
 
 fn Endpoint.take_welcome(edit self, session: SessionId, handled: Count) {
+  proved require @end is none
+
   @session = session
   @link = :up
   @outbox.rewind(handled) catch mismatch { @leave(reason_for(mismatch)) }
 }
 
 fn Endpoint.take_ack(edit self, handled: Count) {
+  proved require @end is none
+
   @outbox.confirm(handled) catch mismatch { @leave(reason_for(mismatch)) }
 }
 
 fn Endpoint.take_message(edit self, number: Count, take body: Message, handled: Count) -> Message? {
+  proved require @end is none
+
   @take_ack(handled)
   if @end is not none or number <= @handled { return none }
 
@@ -231,6 +320,20 @@ fn Endpoint.take_message(edit self, number: Count, take body: Message, handled: 
 }
 
 pub fn Endpoint.next_output(edit self, attempt: Count) -> Output {
+  claim if attempt != old @attempt { result == :hang_up(:displaced) and identical(self, old self) }
+
+  // Messages go out in order from the cursor, each under its own number.
+  claim if attempt == old @attempt and old @link is :up and old @outbox.cursor < @outbox.log.size {
+    result is :write(:message(number, body, _))
+      and number == old @outbox.cursor + 1
+      and body == @outbox.log[number - 1]
+      and @outbox.cursor == number
+  } else {
+    result is not :write(:message(_, _, _)) and @outbox.cursor == old @outbox.cursor
+  }
+
+  claim @outbox.written == max(old @outbox.written, @outbox.cursor)
+
   if attempt != @attempt { return :hang_up(:displaced) }
 
   frame: Frame = match @link {
@@ -289,17 +392,24 @@ pub fn Endpoint.close(edit self) {
 
 // Ends the session, and tells the peer if there's a connection that it would hear on.
 fn Endpoint.leave(edit self, reason: Reason) {
+  proved require @end is none
+
   can_tell = @link is not :down(_) | :dialing
   @stop(reason, is_from_peer: false)
   if can_tell { @link = :leaving(reason) }
 }
 
 fn Endpoint.stop(edit self, reason: Reason, is_from_peer: Bool) {
+  proved require @end is none
+
   @end = End { reason, is_from_peer }
   @link = :down(:session_ended)
 }
 
 pub fn Endpoint.into_ending(take self) -> Ending {
+  claim (old self).has_ended(result.reason)
+  claim (old @outbox).hands_back(result.unconfirmed, old @outbox.released, old @outbox.log.size)
+
   End { reason, is_from_peer } = @end else panic("only a session that has ended is given up")
   Ending { reason, is_from_peer, unconfirmed: @outbox.into_unconfirmed() }
 }
@@ -329,4 +439,21 @@ fn Endpoint.state(self) -> State {
 table reason_for(mismatch: Mismatch) -> Reason {
   :not_held   => :message_not_held
   :never_sent => :message_never_sent
+}
+
+pub spec fn Endpoint.has_ended(self, reason: Reason) -> Bool {
+  @end is some(end) and end.reason == reason
+}
+
+// What has to follow when the peer resumes with `count`, if the outbox was `before`. Either the
+// session ends for the right reason, or the next message to go out is the first that was missed.
+pub spec fn Endpoint.took_count(self, before: Outbox, count: Int) -> Bool {
+  first_held = before.log.size - before.held.size + 1
+  if count + 1 < first_held {
+    @has_ended(:message_not_held)
+  } else if count > before.written {
+    @has_ended(:message_never_sent)
+  } else {
+    @end is none and @outbox.cursor == count and @link is :up | :welcoming(_)
+  }
 }
