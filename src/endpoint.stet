@@ -110,6 +110,8 @@ pub type Endpoint {
   claim every pub method except [receive] { @handled == old @handled }
   claim every pub method except [send, send_evicting] { @outbox.log == old @outbox.log }
 
+  claim every pub method except [receive, resume] { @outbox.confirmed == old @outbox.confirmed }
+
   // A message is only let go when it's confirmed, or evicted and handed back.
   claim every pub method except [send_evicting] {
     @outbox.released == max(old @outbox.released, @outbox.confirmed)
@@ -186,6 +188,7 @@ pub fn Endpoint.resume(edit self, session: SessionId, attempt: Count, handled: C
   }
 
   claim if succeeds { @heard_at == old @now }
+  claim @outbox.confirmed <= max(old @outbox.confirmed, handled)
 
   if @end is some(end) { fail end.reason }
 
@@ -261,6 +264,7 @@ pub fn Endpoint.receive(edit self, attempt: Count, take frame: Frame) -> Message
   }
 
   claim if is_latest and old @link is :up | :awaiting_welcome { @heard_at == old @now }
+  claim @outbox.confirmed <= max(old @outbox.confirmed, (old frame).handled_count())
 
   if attempt != @attempt or @link is :down(_) | :leaving(_) { return none }
   @hear()
@@ -333,6 +337,7 @@ pub fn Endpoint.next_output(edit self, attempt: Count) -> Output {
   }
 
   claim @outbox.written == max(old @outbox.written, @outbox.cursor)
+  claim if result is :write(frame) and frame is not :open { frame.handled_count() == @handled }
 
   if attempt != @attempt { return :hang_up(:displaced) }
 

@@ -48,3 +48,11 @@ pub fn Frame.encode(self) -> List<u8> {
 
 // Returns none unless `encoded` is exactly one frame.
 pub fn Frame.decode(encoded: [u8]) -> Frame? { bytes.try_decode<Frame>(encoded) }
+
+pub spec fn Frame.handled_count(self) -> Int {
+  match self {
+    :open => 0
+    :resume(_, _, count) | :welcome(_, count) | :message(_, _, count) => count
+    :ack(count) | :ping(count) | :end(_, count) => count
+  }
+}
