@@ -103,14 +103,19 @@ pub type Endpoint {
   // A displaced connection never becomes the latest again.
   claim every pub method { @attempt >= old @attempt }
 
-  claim every pub method {
-    @options == old @options and @outbox.budget == old @outbox.budget
-  }
-  claim every pub method except [advance, receive, resume] { @heard_at == old @heard_at }
-  claim every pub method except [receive] { @handled == old @handled }
-  claim every pub method except [send, send_evicting] { @outbox.log == old @outbox.log }
+  // The outbox keeps to the budget that the user set.
+  claim @outbox.budget == @options.budget
+  claim every pub method { @options == old @options }
 
+  // Each of these changes only in the methods whose own claims say how.
+  claim every pub method except [receive] { @handled == old @handled }
+  claim every pub method except [advance, receive, resume] { @heard_at == old @heard_at }
+  claim every pub method except [send, send_evicting] { @outbox.log == old @outbox.log }
+  claim every pub method except [next_output] { @outbox.written == old @outbox.written }
   claim every pub method except [receive, resume] { @outbox.confirmed == old @outbox.confirmed }
+  claim every pub method except [next_output, receive, resume] {
+    @outbox.cursor == old @outbox.cursor
+  }
 
   // A message is only let go when it's confirmed, or evicted and handed back.
   claim every pub method except [send_evicting] {
@@ -119,7 +124,7 @@ pub type Endpoint {
 
 // A client's end, with no session or connection yet.
 pub fn Endpoint.new(options: Options, now: MonotonicTime) -> Endpoint {
-  claim result.outbox.budget == options.budget
+  claim result.options == options
 
   Endpoint { options, outbox: Outbox(options.budget), now, heard_at: now, quiet_since: now }
 }
@@ -382,6 +387,8 @@ fn Endpoint.next_deadline(self) -> MonotonicTime {
 }
 
 pub fn Endpoint.disconnect(edit self, attempt: Count) {
+  claim if attempt != old @attempt { identical(self, old self) }
+
   if attempt == @attempt { @drop_link(:disconnected) }
 }
 

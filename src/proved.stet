@@ -48,8 +48,10 @@ pub fn converse(
   for step in steps {
     invariant sender.outbox.log == sent
     invariant receiver.handled <= sent.size and delivered == sent[..receiver.handled]
-    invariant sender.outbox.confirmed <= receiver.handled
     invariant every frame in forth { is_faithful(frame, sent) }
+
+    // The sender only learns counts from the frames in `back`, and none of those is too high.
+    invariant sender.outbox.confirmed <= receiver.handled
     invariant every frame in back { frame.handled_count() <= receiver.handled }
 
     match step {
