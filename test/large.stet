@@ -1,0 +1,68 @@
+// Runs a long conversation, a large replay and a crowd of sessions, and prints how long each took.
+
+import resumable { Budget, Client, ClientConnection, Frame, Options, Server, ServerConnection }
+import resumable { SessionId }
+
+type Link { at_client: ClientConnection, at_server: ServerConnection }
+
+fn over_the_wire(frame: Frame) -> Frame { Frame.decode(frame.encode()) else panic("a bad frame") }
+
+fn connect(edit client: Client, edit server: Server, now: MonotonicTime) -> Link {
+  at_client = client.connect(now)
+  :write(greeting) = client.next_output(at_client, now) else panic("no greeting")
+  fresh_id = SessionId { high: 0, low: u64(server.session_count()) }
+  link = Link { at_client, at_server: server.accept(greeting, fresh_id, now).connection }
+  :write(welcome) = server.next_output(link.at_server, now) else panic("no welcome")
+  _ = client.receive(at_client, welcome, now)
+  link
+}
+
+// Sends `batches` of numbered messages. Each batch's connection loses the second half of it.
+fn converse(batches: Size, batch_size: Size) {
+  options = Options { budget: Budget { messages: batch_size, bytes: batch_size * 100 } }
+  now = Clock.monotonic()
+  var client = Client(options), server = Server(options), delivered = 0
+
+  for batch in 0..batches {
+    first = batch * batch_size
+    for serial in first..first + batch_size { client.send(serial.zero_pad(100), now) }
+    for reaches in [first + batch_size / 2, first + batch_size] {
+      link = connect(edit client, edit server, now)
+      while client.next_output(link.at_client, now) is :write(frame) {
+        if delivered == reaches { continue }
+        body = server.receive(link.at_server, over_the_wire(frame), now) else panic("a repeat")
+        if body.to_int() != delivered { panic("a message is out of order") }
+        delivered += 1
+      }
+    }
+
+    _ = connect(edit client, edit server, now)
+  }
+
+  if client.status().confirmed != batches * batch_size { panic("a message wasn't confirmed") }
+}
+
+fn crowd(sessions: Size) {
+  now = Clock.monotonic()
+  var server = Server()
+  for _ in 0..sessions {
+    var client = Client()
+    server.send(connect(edit client, edit server, now).at_server.session, "hello", now)
+  }
+
+  timed("a sweep of them", () => if server.take_endings(now).size > 0 { panic("an early end") })
+  returned = server.take_endings(now + 5m).sum(((_, ending)) => ending.unconfirmed.size)
+  if returned != sessions or server.session_count() > 0 { panic("a session wasn't handed back") }
+}
+
+fn timed<E>(title: Str, work: fn() fails E) fails E {
+  start = Clock.monotonic()
+  work()
+  Console.print("{title}: {(Clock.monotonic() - start).ms()} ms")
+}
+
+fn main() {
+  timed("2,000,000 messages, resuming every 500", () => converse(2000, 1000))
+  timed("1,000,000 messages held at once", () => converse(1, 1_000_000))
+  timed("200,000 sessions, from opening to expiry", () => crowd(200_000))
+}
