@@ -20,3 +20,17 @@
 6. A session never holds more than its budget.
 7. A session expires when the peer has been silent for the time that I set, and not before. Once it
    has ended, it stays ended.
+
+## Other rules that a user would notice
+- Messages are numbered from 1 in each direction, and `send` returns the number. The peer has handled
+  those up to `status().confirmed`.
+- A client's old connection is displaced as soon as it calls `connect`, even if the new one fails.
+- A frame that's out of place, or a gap in the numbers, costs the connection but not the session. A
+  repeated message or an old ack is ignored. An ack for a message never written ends the session.
+- `send_evicting` never evicts a message that the peer certainly lacks, so it can still be `:full`.
+- `close` doesn't wait for confirmations. To finish cleanly, wait until `status().held_messages` is 0.
+  With no connection, the peer isn't told, and its end expires.
+- A client's time to expire starts with its first message or its first welcome. After `take_ending`,
+  it starts a new session.
+- If a welcome to a new session is lost, the client opens another, and the first one expires.
+- Once `take_endings` has returned a session, a client that asks for it hears `unknown_session`.
