@@ -264,7 +264,10 @@ pub fn Endpoint.receive(edit self, attempt: Count, take frame: Frame) -> Message
     result is none and @handled == old @handled
   }
 
-  claim if is_latest and old frame is :welcome(session, count) and (old self).awaits(session) {
+  claim if is_latest
+      and old @link is :awaiting_welcome
+      and old frame is :welcome(session, count)
+      and (old @session is none or old @session == session) {
     @took_count(old @outbox, count)
   }
 

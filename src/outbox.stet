@@ -77,7 +77,7 @@ pub fn Outbox.next(edit self) -> Message? {
 pub fn Outbox.confirm(edit self, handled: Count) fails Mismatch {
   if handled > @written { fail :never_sent }
   @cursor = max(@cursor, handled)
-  while @released < handled { _ = @release_oldest() }
+  for _ in @released..handled { _ = @release_oldest() }
   @confirmed = max(@confirmed, handled)
 }
 
@@ -113,6 +113,7 @@ fn Outbox.evictions_needed(self, size: Size) -> Size? {
 
   var count: Size = 0, bytes_left = @held_bytes
   while @held.size - count >= @budget.messages or bytes_left + size > @budget.bytes {
+    decreases @cursor - count
     invariant bytes_left == @held.items()[count..].sum(message => message.size)
 
     if @released + count == @cursor { return none }
