@@ -249,9 +249,15 @@ fn Endpoint.check_sendable(self, body: [u8]) fails SendError {
 // Returns the frame's message, if it has one and it's the next to be delivered.
 pub fn Endpoint.receive(edit self, attempt: Count, take frame: Frame) -> Message? {
   spec is_latest = attempt == old @attempt
+  spec is_heard = is_latest and old @link is not :down(_) | :leaving(_)
+  spec claimed = (old frame).handled_count()
+  spec is_traffic = old @link is :up and old frame is :message(_, _, _) | :ack(_) | :ping(_)
+  spec is_welcome = old @link is :awaiting_welcome
+    and old frame is :welcome(session, _)
+    and (old @session is none or old @session == session)
 
-  // A displaced connection delivers nothing, and changes nothing.
-  claim if not is_latest { result is none and identical(self, old self) }
+  // A connection that's displaced or lost delivers nothing, and changes nothing.
+  claim if not is_heard { result is none and identical(self, old self) }
 
   // The next message is delivered, and no other.
   claim if is_latest
@@ -264,14 +270,47 @@ pub fn Endpoint.receive(edit self, attempt: Count, take frame: Frame) -> Message
     result is none and @handled == old @handled
   }
 
-  claim if is_latest
-      and old @link is :awaiting_welcome
-      and old frame is :welcome(session, count)
-      and (old @session is none or old @session == session) {
-    @took_count(old @outbox, count)
+  claim if is_heard and is_welcome {
+    @took_count(old @outbox, claimed) and old frame is :welcome(session, _) and @session == session
+  } else {
+    @session == old @session and @outbox.cursor == max(old @outbox.cursor, @outbox.confirmed)
   }
 
-  claim if is_latest and old @link is :up | :awaiting_welcome { @heard_at == old @now }
+  // A message, an ack and a ping all confirm what they count, or end the session if it's too much.
+  claim if is_heard and is_traffic {
+    if claimed > old @outbox.written {
+      @has_ended_here(:message_never_sent) and @outbox.confirmed == old @outbox.confirmed
+    } else {
+      @end is none and @outbox.confirmed == max(old @outbox.confirmed, claimed)
+    }
+  }
+
+  // Such a frame costs a session its connection only if there's a gap in the numbers.
+  claim if is_heard and is_traffic and @end is none {
+    if old frame is :message(number, _, _) and number > old @handled + 1 {
+      @link is :down(:unexpected_frame)
+    } else {
+      @link is :up
+    }
+  }
+
+  // The peer's farewell ends the session, and confirms what it can. If this end refuses a count, it
+  // tells the peer why.
+  claim if is_heard and old frame is :end(reason, _) {
+    @end == End { reason, is_from_peer: true }
+      and @link is :down(_)
+      and @outbox.confirmed
+        == max(old @outbox.confirmed, if claimed <= old @outbox.written { claimed } else { 0 })
+  } else if is_heard and @end is some(end) {
+    @link == :leaving(end.reason)
+  }
+
+  // Any other frame is out of place, which costs the connection but not the session.
+  claim if is_heard and not is_traffic and not is_welcome and old frame is not :end(_, _) {
+    @link is :down(:unexpected_frame) and @end is none and identical(@outbox, old @outbox)
+  }
+
+  claim if is_heard { @heard_at == old @now }
   claim @outbox.confirmed <= max(old @outbox.confirmed, (old frame).handled_count())
 
   if attempt != @attempt or @link is :down(_) | :leaving(_) { return none }
@@ -460,15 +499,23 @@ pub spec fn Endpoint.has_ended(self, reason: Reason) -> Bool {
   @end is some(end) and end.reason == reason
 }
 
+// Whether it was this end that ended the session, and not a frame from the peer that said so.
+pub spec fn Endpoint.has_ended_here(self, reason: Reason) -> Bool {
+  @end == End { reason, is_from_peer: false }
+}
+
 // What has to follow when the peer resumes with `count`, if the outbox was `before`. Either the
 // session ends for the right reason, or the next message to go out is the first that was missed.
 pub spec fn Endpoint.took_count(self, before: Outbox, count: Int) -> Bool {
   first_held = before.log.size - before.held.size + 1
   if count + 1 < first_held {
-    @has_ended(:message_not_held)
+    @has_ended_here(:message_not_held) and @outbox.confirmed == before.confirmed
   } else if count > before.written {
-    @has_ended(:message_never_sent)
+    @has_ended_here(:message_never_sent) and @outbox.confirmed == before.confirmed
   } else {
-    @end is none and @outbox.cursor == count and @link is :up | :welcoming(_)
+    @end is none
+      and @outbox.cursor == count
+      and @outbox.confirmed == count
+      and @link is :up | :welcoming(_)
   }
 }

@@ -85,6 +85,24 @@ test "a message that claims one never sent ends the session, and isn't delivered
   expect client.drain() == [:end(:message_never_sent, 0)]
 }
 
+test "an ack or a ping for a message that was never written ends the session" {
+  var client = talking_client()
+  expect client.send("c") == 3
+  frame: Frame = each(:ack(3), :ping(3))
+  _ = client.receive(1, frame)
+  expect client.drain() == [:end(:message_never_sent, 0)]
+  expect client.into_ending().unconfirmed.map(message => message.number) == [1, 2, 3]
+}
+
+test "an ack, a ping and a message each confirm what they count, and an old ack is ignored" {
+  var client = talking_client()
+  frame: Frame = each(:ack(1), :ping(1), :message(1, ['x'], 1))
+  _ = client.receive(1, frame)
+  expect client.status().confirmed == 1 and client.status().held_messages == 1
+  _ = client.receive(1, :ack(0))
+  expect client.status().confirmed == 1 and client.status().state == :connected
+}
+
 test "the peer's last count settles what it can, unless it's impossible" {
   var client = talking_client()
   (count, left) = each((1, 1), (3, 2))
