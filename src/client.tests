@@ -73,6 +73,17 @@ test "a connection of an old session can't deliver into the next one" {
   expect client.receive(fresh, :message(1, ['y'], 0), at(1h)) == ['y']
 }
 
+test "the next session has the options that the user set" {
+  var client = Client(Options { budget: Budget { messages: 1 }, drop_after: 2s, expire_after: 9s })
+  client.close(at(0s))
+  expect client.take_ending(at(0s))?.reason == :closed
+  connection = client.connect_and_be_welcomed(at(1s))
+  expect client.next_output(connection, at(1s)) == :wait_until(at(2s))
+  expect client.send("a", at(1s)) == 1
+  expect client.send("b", at(1s)) fails :full
+  expect client.take_ending(at(10s))?.reason == :expired
+}
+
 test "send says whether waiting would help" {
   var client = Client(Options { budget: Budget { bytes: 3 } })
   expect client.send("abcd", at(0s)) fails :too_large

@@ -100,6 +100,10 @@ pub type Endpoint {
     if old @end is not none { @end == old @end }
   }
 
+  // A session that's overdue has always expired, and a connection that's silent has been dropped.
+  claim if @end is none { @now - @heard_at < @options.expire_after }
+  claim if @link is not :down(_) { @now - @quiet_since < @options.drop_after }
+
   // A displaced connection never becomes the latest again.
   claim every pub method { @attempt >= old @attempt }
 
@@ -108,6 +112,10 @@ pub type Endpoint {
   claim every pub method { @options == old @options }
 
   // Each of these changes only in the methods whose own claims say how.
+  claim every pub method except [advance] { @now == old @now }
+  claim every pub method except [advance, close, receive, resume] { @end == old @end }
+  claim every pub method except [dial, resume] { @attempt == old @attempt }
+  claim every pub method except [receive] { @session == old @session }
   claim every pub method except [receive] { @handled == old @handled }
   claim every pub method except [advance, receive, resume] { @heard_at == old @heard_at }
   claim every pub method except [send, send_evicting] { @outbox.log == old @outbox.log }
@@ -124,7 +132,7 @@ pub type Endpoint {
 
 // A client's end, with no session or connection yet.
 pub fn Endpoint.new(options: Options, now: MonotonicTime) -> Endpoint {
-  claim result.options == options
+  claim result.is_fresh(options, now) and result.session is none and result.link is :down(_)
 
   Endpoint { options, outbox: Outbox(options.budget), now, heard_at: now, quiet_since: now }
 }
@@ -132,35 +140,47 @@ pub fn Endpoint.new(options: Options, now: MonotonicTime) -> Endpoint {
 // A server's end, for a client that has just asked for a new session. Its connection is attempt 0,
 // so any attempt to resume is newer.
 pub fn Endpoint.opened(session: SessionId, options: Options, now: MonotonicTime) -> Endpoint {
+  claim result.is_fresh(options, now) and result.session == session
+  claim result.attempt == 0 and result.link == :welcoming(session)
+
   Endpoint { ..Endpoint(options, now), session, link: :welcoming(session) }
 }
 
 // A client's end for its next session. The attempts count on, so that a connection left over from
 // this session can't be taken for one of the next.
 pub fn Endpoint.successor(self) -> Endpoint {
+  claim result.is_fresh(@options, @now) and result.session is none
+  claim result.attempt == @attempt and result.link is :down(_)
+
   Endpoint { ..Endpoint(@options, @now), attempt: @attempt, link: :down(:session_ended) }
 }
 
 // Tasks can read the clock in one order and call in another, so an earlier time changes nothing.
 pub fn Endpoint.advance(edit self, now: MonotonicTime) {
-  // The session expires exactly when the peer has been silent for long enough.
-  spec silence = max(old @now, now) - old @heard_at
-  spec is_in_use = old @session is not none or old @outbox.log.size > 0
-  spec is_overdue = is_in_use and silence >= old @options.expire_after
-
   claim @now == max(old @now, now)
-  claim @heard_at == if is_in_use { old @heard_at } else { @now }
-  claim if old @end is none {
-    if is_overdue { @has_ended(:expired) } else { @end is none }
+  claim @heard_at == if (old self).is_in_use() { old @heard_at } else { @now }
+
+  // The session expires exactly when the peer has been silent for long enough.
+  claim if (old self).expires_by(now) { @has_ended_here(:expired) } else { @end == old @end }
+
+  // Short of that, time costs a connection only when it has been silent for long enough.
+  claim if (old self).expires_by(now) {
+    @link is :down(:session_ended)
+  } else if old @link is not :down(_) and @now - old @quiet_since >= @options.drop_after {
+    @link == :down(if @end is none { :silent } else { :session_ended })
+  } else {
+    @link == old @link
   }
 
-  @now = max(@now, now)
-  if @is_unused() { @heard_at = @now }
-  if @end is none and @now - @heard_at >= @options.expire_after {
+  latest = max(@now, now)
+  if @is_unused() { @heard_at = latest }
+  if @end is none and latest - @heard_at >= @options.expire_after {
     @stop(:expired, is_from_peer: false)
-  } else if @now - @quiet_since >= @options.drop_after {
+  } else if latest - @quiet_since >= @options.drop_after {
     @drop_link(:silent)
   }
+
+  @now = latest
 }
 
 // A client with no session and no messages has nothing that could expire.
@@ -178,6 +198,7 @@ fn Endpoint.hear(edit self) {
 // welcomed, so that the count in the greeting is still true when the server reads it.
 pub fn Endpoint.dial(edit self) {
   claim @attempt > old @attempt
+  claim if @end is none { @link is :dialing }
 
   @attempt += 1
   @quiet_since = @now
@@ -192,7 +213,16 @@ pub fn Endpoint.resume(edit self, session: SessionId, attempt: Count, handled: C
     @attempt == attempt and @took_count(old @outbox, handled) and succeeds == (@end is none)
   }
 
-  claim if succeeds { @heard_at == old @now }
+  claim if succeeds { @link == :welcoming(session) }
+  claim @heard_at == if succeeds { old @now } else { old @heard_at }
+
+  // A refusal says why the session ended, or else that the greeting came too late.
+  claim if @end is some(end) {
+    fails end.reason
+  } else if attempt <= old @attempt {
+    fails :superseded
+  }
+
   claim @outbox.confirmed <= max(old @outbox.confirmed, handled)
 
   if @end is some(end) { fail end.reason }
@@ -205,8 +235,8 @@ pub fn Endpoint.resume(edit self, session: SessionId, attempt: Count, handled: C
     fail reason_for(mismatch)
   }
 
-  @link = :welcoming(session)
   @hear()
+  @link = :welcoming(session)
 }
 
 pub fn Endpoint.send(edit self, body: [u8]) -> Count fails SendError {
@@ -340,7 +370,7 @@ fn Endpoint.awaits(self, session: SessionId) -> Bool {
 }
 
 fn Endpoint.take_welcome(edit self, session: SessionId, handled: Count) {
-  proved require @end is none
+  proved require @link is :awaiting_welcome
 
   @session = session
   @link = :up
@@ -429,7 +459,7 @@ fn Endpoint.next_deadline(self) -> MonotonicTime {
 }
 
 pub fn Endpoint.disconnect(edit self, attempt: Count) {
-  claim if attempt != old @attempt { identical(self, old self) }
+  claim if attempt != old @attempt { identical(self, old self) } else { @link is :down(_) }
 
   if attempt == @attempt { @drop_link(:disconnected) }
 }
@@ -441,6 +471,11 @@ fn Endpoint.drop_link(edit self, why: HangUp) {
 }
 
 pub fn Endpoint.close(edit self) {
+  claim if old @end is none { @has_ended_here(:closed) } else { identical(self, old self) }
+
+  // A peer that's listening is told.
+  claim if old @link is :awaiting_welcome | :welcoming(_) | :up { @link == :leaving(:closed) }
+
   if @end is none { @leave(:closed) }
 }
 
@@ -461,7 +496,7 @@ fn Endpoint.stop(edit self, reason: Reason, is_from_peer: Bool) {
 }
 
 pub fn Endpoint.into_ending(take self) -> Ending {
-  claim (old self).has_ended(result.reason)
+  claim old @end == End { reason: result.reason, is_from_peer: result.is_from_peer }
   claim (old @outbox).hands_back(result.unconfirmed, old @outbox.released, old @outbox.log.size)
 
   End { reason, is_from_peer } = @end else panic("only a session that has ended is given up")
@@ -495,8 +530,21 @@ table reason_for(mismatch: Mismatch) -> Reason {
   :never_sent => :message_never_sent
 }
 
-pub spec fn Endpoint.has_ended(self, reason: Reason) -> Bool {
-  @end is some(end) and end.reason == reason
+// Whether this is an end that has sent and handled nothing, and starts its time at `now`.
+pub spec fn Endpoint.is_fresh(self, options: Options, now: MonotonicTime) -> Bool {
+  @options == options
+    and @end is none
+    and @outbox.log.size == 0
+    and @handled == 0
+    and @now == now
+    and @heard_at == now
+}
+
+pub spec fn Endpoint.is_in_use(self) -> Bool { @session is not none or @outbox.log.size > 0 }
+
+// Whether the session is still going, but the peer will have been silent for too long at `now`.
+pub spec fn Endpoint.expires_by(self, now: MonotonicTime) -> Bool {
+  @end is none and @is_in_use() and now - @heard_at >= @options.expire_after
 }
 
 // Whether it was this end that ended the session, and not a frame from the peer that said so.
