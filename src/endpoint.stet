@@ -104,6 +104,10 @@ pub type Endpoint {
   claim if @end is none { @now - @heard_at < @options.expire_after }
   claim if @link is not :down(_) { @now - @quiet_since < @options.drop_after }
 
+  // What's heard on a connection is heard by its session too.
+  claim @quiet_since <= @now
+  claim if @link is :up | :welcoming(_) { @quiet_since <= @heard_at }
+
   // A displaced connection never becomes the latest again.
   claim every pub method { @attempt >= old @attempt }
 
@@ -118,6 +122,13 @@ pub type Endpoint {
   claim every pub method except [receive] { @session == old @session }
   claim every pub method except [receive] { @handled == old @handled }
   claim every pub method except [advance, receive, resume] { @heard_at == old @heard_at }
+  claim every pub method except [dial, receive, resume] { @quiet_since == old @quiet_since }
+  claim every pub method except [next_output, receive] { @owes_ack == old @owes_ack }
+  claim every pub method except [next_output, receive, resume] { @has_pinged == old @has_pinged }
+  claim every pub method except [advance, close, dial, disconnect, next_output, receive, resume] {
+    @link == old @link
+  }
+
   claim every pub method except [send, send_evicting] { @outbox.log == old @outbox.log }
   claim every pub method except [next_output] { @outbox.written == old @outbox.written }
   claim every pub method except [receive, resume] { @outbox.confirmed == old @outbox.confirmed }
@@ -198,7 +209,7 @@ fn Endpoint.hear(edit self) {
 // welcomed, so that the count in the greeting is still true when the server reads it.
 pub fn Endpoint.dial(edit self) {
   claim @attempt > old @attempt
-  claim if @end is none { @link is :dialing }
+  claim if @end is none { @link is :dialing and @quiet_since == @now }
 
   @attempt += 1
   @quiet_since = @now
@@ -213,7 +224,10 @@ pub fn Endpoint.resume(edit self, session: SessionId, attempt: Count, handled: C
     @attempt == attempt and @took_count(old @outbox, handled) and succeeds == (@end is none)
   }
 
-  claim if succeeds { @link == :welcoming(session) }
+  claim if succeeds {
+    @link == :welcoming(session) and @quiet_since == @now and not @has_pinged
+  }
+
   claim @heard_at == if succeeds { old @now } else { old @heard_at }
 
   // A refusal says why the session ended, or else that the greeting came too late.
@@ -340,7 +354,14 @@ pub fn Endpoint.receive(edit self, attempt: Count, take frame: Frame) -> Message
     @link is :down(:unexpected_frame) and @end is none and identical(@outbox, old @outbox)
   }
 
-  claim if is_heard { @heard_at == old @now }
+  // Whatever is heard puts off the expiry and the next ping. A delivery or a ping earns an ack.
+  claim if is_heard {
+    @heard_at == old @now and @quiet_since == old @now and not @has_pinged
+  }
+
+  claim @owes_ack
+    == (old @owes_ack or result is not none or (is_heard and is_traffic and old frame is :ping(_)))
+
   claim @outbox.confirmed <= max(old @outbox.confirmed, (old frame).handled_count())
 
   if attempt != @attempt or @link is :down(_) | :leaving(_) { return none }
@@ -370,7 +391,7 @@ fn Endpoint.awaits(self, session: SessionId) -> Bool {
 }
 
 fn Endpoint.take_welcome(edit self, session: SessionId, handled: Count) {
-  proved require @link is :awaiting_welcome
+  proved require @link is :awaiting_welcome and @quiet_since == @heard_at
 
   @session = session
   @link = :up
@@ -415,6 +436,41 @@ pub fn Endpoint.next_output(edit self, attempt: Count) -> Output {
 
   claim @outbox.written == max(old @outbox.written, @outbox.cursor)
   claim if result is :write(frame) and frame is not :open { frame.handled_count() == @handled }
+
+  // A connection begins with a greeting and a welcome, and may end with a farewell.
+  claim if attempt == old @attempt {
+    match old @link {
+      :down(why) => result == :hang_up(why) and identical(self, old self)
+      :dialing => @link is :awaiting_welcome and result == :write(@greeting())
+      :awaiting_welcome => result is :wait_until(_) and identical(self, old self)
+      :welcoming(session) => @link is :up and result == :write(:welcome(session, @handled))
+      :up => @link is :up and result is not :hang_up(_)
+      :leaving(reason) => @link is :down(_) and result == :write(:end(reason, @handled))
+    }
+  }
+
+  // With no message to write, it pings once when the peer has been quiet for half of `drop_after`,
+  // or else writes any ack that's owed. Once those are written, it waits.
+  claim if attempt == old @attempt and old @link is :up and old @outbox.cursor == @outbox.log.size {
+    if not old @has_pinged and @now >= @quiet_since + @options.drop_after / 2 {
+      result is :write(:ping(_)) and @has_pinged
+    } else if old @owes_ack {
+      result is :write(:ack(_))
+    } else {
+      result is :wait_until(_) and identical(self, old self)
+    }
+  }
+
+  claim if result is :write(_) { not @owes_ack }
+  claim result is :write(:ping(_)) or @has_pinged == old @has_pinged
+
+  // A caller that waits as it's told never spins, and never sleeps through a deadline.
+  claim if result is :wait_until(time) {
+    (time > @now or @now == MonotonicTime.distant_future())
+      and time - @heard_at <= @options.expire_after
+      and time - @quiet_since <= @options.drop_after
+      and (@link is not :up or @has_pinged or time - @quiet_since <= @options.drop_after / 2)
+  }
 
   if attempt != @attempt { return :hang_up(:displaced) }
 
@@ -545,6 +601,11 @@ pub spec fn Endpoint.is_in_use(self) -> Bool { @session is not none or @outbox.l
 // Whether the session is still going, but the peer will have been silent for too long at `now`.
 pub spec fn Endpoint.expires_by(self, now: MonotonicTime) -> Bool {
   @end is none and @is_in_use() and now - @heard_at >= @options.expire_after
+}
+
+// A client that has a session asks to resume it, and never opens another in its place.
+spec fn Endpoint.greeting(self) -> Frame {
+  if @session is some(session) { :resume(session, @attempt, @handled) } else { :open }
 }
 
 // Whether it was this end that ended the session, and not a frame from the peer that said so.
