@@ -258,6 +258,7 @@ pub fn Endpoint.send(edit self, body: [u8]) -> Count fails SendError {
     and old @outbox.held_bytes + body.size <= old @outbox.budget.bytes
 
   claim succeeds == (@end is none and fits)
+  claim if fails error { @explains(error, body.size) }
   claim if succeeds {
     @outbox.log == old @outbox.log + [body] and result == @outbox.log.size
   } else {
@@ -271,6 +272,15 @@ pub fn Endpoint.send(edit self, body: [u8]) -> Count fails SendError {
 }
 
 pub fn Endpoint.send_evicting(edit self, body: [u8]) -> Sent fails SendError {
+  // It only refuses a message that won't fit beside those that the connection has yet to write.
+  claim succeeds == (@end is none and (old @outbox).fits_after(old @outbox.cursor, body.size))
+  claim if fails error { @explains(error, body.size) }
+
+  // It evicts no more than it must.
+  claim if @outbox.released > old @outbox.released {
+    not (old @outbox).fits_after(@outbox.released - 1, body.size)
+  }
+
   claim if succeeds {
     @outbox.log == old @outbox.log + [body]
       and result.number == @outbox.log.size
@@ -601,6 +611,15 @@ pub spec fn Endpoint.is_in_use(self) -> Bool { @session is not none or @outbox.l
 // Whether the session is still going, but the peer will have been silent for too long at `now`.
 pub spec fn Endpoint.expires_by(self, now: MonotonicTime) -> Bool {
   @end is none and @is_in_use() and now - @heard_at >= @options.expire_after
+}
+
+// Whether `error` is the right one for a message of this size that's refused.
+spec fn Endpoint.explains(self, error: SendError, size: Int) -> Bool {
+  match error {
+    :ended(reason) => @end is some(end) and end.reason == reason
+    :too_large => @end is none and size > @options.budget.bytes
+    :full => @end is none and size <= @options.budget.bytes
+  }
 }
 
 // A client that has a session asks to resume it, and never opens another in its place.

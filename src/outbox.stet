@@ -49,6 +49,13 @@ pub spec fn Outbox.hands_back(self, back: [Unconfirmed], from: Int, to: Int) -> 
   }
 }
 
+// Whether one more message would fit in the budget, if the first `count` were no longer held.
+pub spec fn Outbox.fits_after(self, count: Int, size: Int) -> Bool {
+  0 <= count <= @log.size
+    and @log.size - count < @budget.messages
+    and @log[count..].sum(message => message.size) + size <= @budget.bytes
+}
+
 pub fn Outbox.new(budget: Budget) -> Outbox { Outbox { budget } }
 
 pub fn Outbox.has_room(self, size: Size) -> Bool {
@@ -98,6 +105,9 @@ pub fn Outbox.make_room(edit self, size: Size) -> List<Unconfirmed>? {
     identical(self, old self)
   }
 
+  claim (result is not none) == (old self).fits_after(old @cursor, size)
+  claim if @released > old @released { not (old self).fits_after(@released - 1, size) }
+
   count = try @evictions_needed(size)
   var evicted = List<Unconfirmed>()
   for _ in 0..count { evicted.push(@release_oldest()) }
@@ -111,10 +121,14 @@ fn Outbox.evictions_needed(self, size: Size) -> Size? {
       and @held.items()[needed..].sum(message => message.size) + size <= @budget.bytes
   }
 
+  claim (result is not none) == @fits_after(@cursor, size)
+  claim if result is some(needed) and needed > 0 { not @fits_after(@released + needed - 1, size) }
+
   var count: Size = 0, bytes_left = @held_bytes
   while @held.size - count >= @budget.messages or bytes_left + size > @budget.bytes {
     decreases @cursor - count
     invariant bytes_left == @held.items()[count..].sum(message => message.size)
+    invariant count == 0 or not @fits_after(@released + count - 1, size)
 
     if @released + count == @cursor { return none }
     bytes_left -= @held[count].size
