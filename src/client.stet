@@ -1,10 +1,19 @@
 // The end of a session that makes the connections.
 
 import ./endpoint { Ending, Endpoint, Options, Output, SendError, Sent, Status }
+import ./expected
 import ./frames { Frame, SessionId }
 import ./outbox { Count, Message }
 
 pub type Client { endpoint: Endpoint }
+  // Every session has the options that the user set.
+  claim every pub method { @endpoint.options == old @endpoint.options }
+
+  // A displaced connection never becomes the latest again, even in a later session.
+  claim every pub method { @endpoint.attempt >= old @endpoint.attempt }
+
+  // A session is only given up by handing it back.
+  claim every pub method except [take_ending] { @endpoint.continues(old @endpoint) }
 
 // Stands for one of a Client's connections. Keep it beside the socket, and use it only with the
 // Client that it came from.
@@ -13,11 +22,17 @@ pub type ClientConnection { attempt: Count }
 pub ClientConnection is Equal
 
 pub fn Client.new(options: Options = Options {}) -> Client {
+  claim result.endpoint.is_fresh(options, MonotonicTime.distant_past())
+  claim result.endpoint.session is none and result.endpoint.link is :down(_)
+
   Client { endpoint: Endpoint(options, MonotonicTime.distant_past()) }
 }
 
 // Call this for each new connection. It displaces the one before.
 pub fn Client.connect(edit self, now: MonotonicTime) -> ClientConnection {
+  claim identical(@endpoint, expected.dial(old @endpoint, now))
+  claim result.attempt == @endpoint.attempt and result.attempt > old @endpoint.attempt
+
   @endpoint.advance(now)
   @endpoint.dial()
   ClientConnection { attempt: @endpoint.attempt }
@@ -25,6 +40,14 @@ pub fn Client.connect(edit self, now: MonotonicTime) -> ClientConnection {
 
 // Queues a message, whether or not there's a connection, and returns its number.
 pub fn Client.send(edit self, body: [u8], now: MonotonicTime) -> ignorable Count fails SendError {
+  spec wanted = expected.send(old @endpoint, body, now)
+
+  claim identical(@endpoint, wanted.0)
+  claim match wanted.1 {
+    :accepted(answer) => succeeds and result == answer
+    :refused(error) => fails error
+  }
+
   @endpoint.advance(now)
   @endpoint.send(body)
 }
@@ -32,6 +55,14 @@ pub fn Client.send(edit self, body: [u8], now: MonotonicTime) -> ignorable Count
 // Like `send`, but makes room by handing back the oldest messages that have been written. If the
 // server turns out to need one of them, the session can't be resumed.
 pub fn Client.send_evicting(edit self, body: [u8], now: MonotonicTime) -> Sent fails SendError {
+  spec wanted = expected.send_evicting(old @endpoint, body, now)
+
+  claim identical(@endpoint, wanted.0)
+  claim match wanted.1 {
+    :accepted(answer) => succeeds and result == answer
+    :refused(error) => fails error
+  }
+
   @endpoint.advance(now)
   @endpoint.send_evicting(body)
 }
@@ -44,24 +75,39 @@ pub fn Client.receive(
   take frame: Frame,
   now: MonotonicTime,
 ) -> Message? {
+  spec wanted = expected.receive(old @endpoint, connection.attempt, old frame, now)
+
+  claim identical(@endpoint, wanted.0) and result == wanted.1
+
   @endpoint.advance(now)
   @endpoint.receive(connection.attempt, frame)
 }
 
 // Says what to do next with a connection. Ask again after each write and after any other call.
 pub fn Client.next_output(edit self, connection: ClientConnection, now: MonotonicTime) -> Output {
+  spec wanted = expected.next_output(old @endpoint, connection.attempt, now)
+
+  claim identical(@endpoint, wanted.0) and result == wanted.1
+
   @endpoint.advance(now)
   @endpoint.next_output(connection.attempt)
 }
 
 // Reports that a connection broke. It's harmless if that one was already displaced.
 pub fn Client.disconnect(edit self, connection: ClientConnection) {
+  claim identical(@endpoint, expected.disconnect(old @endpoint, connection.attempt))
+
+  // A displaced connection can't take down its successor.
+  claim if connection.attempt != old @endpoint.attempt { identical(self, old self) }
+
   @endpoint.disconnect(connection.attempt)
 }
 
 // Ends the session without waiting for messages to be confirmed. The connection's next output tells
 // the server, so write that before you call `take_ending`.
 pub fn Client.close(edit self, now: MonotonicTime) {
+  claim identical(@endpoint, expected.close(old @endpoint, now))
+
   @endpoint.advance(now)
   @endpoint.close()
 }
@@ -69,6 +115,18 @@ pub fn Client.close(edit self, now: MonotonicTime) {
 // If the session has ended, returns why, with the messages that weren't confirmed. That happens
 // once, and the Client is then as good as new: its next connection opens another session.
 pub fn Client.take_ending(edit self, now: MonotonicTime) -> Ending? {
+  spec last = expected.advance(old @endpoint, now)
+
+  claim (result is not none) == expected.is_over(old @endpoint, now)
+  claim if result is some(ending) {
+    last.ends_as(ending)
+      and @endpoint.is_fresh(last.options, last.now)
+      and @endpoint.session is none
+      and @endpoint.link is :down(_)
+  } else {
+    identical(@endpoint, last)
+  }
+
   @endpoint.advance(now)
   if @endpoint.end is none { return none }
   successor = @endpoint.successor()

@@ -54,6 +54,33 @@ test "a client that never connects gets its messages back, once" {
   expect client.take_ending(at(6m)) is none
 }
 
+test "whichever call comes first after the deadline finds the session expired" {
+  var client = Client(Options { drop_after: 10s, expire_after: 10s })
+  connection = client.connect_and_be_welcomed(at(0s))
+  client.send("a", at(0s))
+
+  match each("connect", "send", "send_evicting", "receive", "next_output", "close") {
+    "connect" => _ = client.connect(at(10s))
+    "send" => expect client.send("b", at(10s)) fails :ended(:expired)
+    "send_evicting" => expect client.send_evicting("b", at(10s)) fails :ended(:expired)
+    "receive" => expect client.receive(connection, :message(1, ['x'], 0), at(10s)) is none
+    "next_output" => expect client.next_output(connection, at(10s)) == :hang_up(:session_ended)
+    else => client.close(at(10s))
+  }
+
+  expect client.status().state == :ended(:expired)
+}
+
+test "a displaced connection that breaks leaves its successor alone" {
+  var client = Client()
+  older = client.connect_and_be_welcomed(at(0s))
+  newer = client.connect_and_be_welcomed(at(1s))
+  client.disconnect(older)
+  expect client.receive(newer, :message(1, ['x'], 0), at(1s)) == ['x']
+  client.disconnect(newer)
+  expect client.next_output(newer, at(1s)) == :hang_up(:disconnected)
+}
+
 test "a client that isn't in use doesn't expire" {
   var client = Client()
   client.disconnect(client.connect(at(0s)))

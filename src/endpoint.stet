@@ -562,8 +562,7 @@ fn Endpoint.stop(edit self, reason: Reason, is_from_peer: Bool) {
 }
 
 pub fn Endpoint.into_ending(take self) -> Ending {
-  claim old @end == End { reason: result.reason, is_from_peer: result.is_from_peer }
-  claim (old @outbox).hands_back(result.unconfirmed, old @outbox.released, old @outbox.log.size)
+  claim (old self).ends_as(result)
 
   End { reason, is_from_peer } = @end else panic("only a session that has ended is given up")
   Ending { reason, is_from_peer, unconfirmed: @outbox.into_unconfirmed() }
@@ -611,6 +610,22 @@ pub spec fn Endpoint.is_in_use(self) -> Bool { @session is not none or @outbox.l
 // Whether the session is still going, but the peer will have been silent for too long at `now`.
 pub spec fn Endpoint.expires_by(self, now: MonotonicTime) -> Bool {
   @end is none and @is_in_use() and now - @heard_at >= @options.expire_after
+}
+
+// Whether this is the same session as `before`, later on, with none of its past forgotten.
+pub spec fn Endpoint.continues(self, before: Endpoint) -> Bool {
+  before.outbox.log.is_prefix_of(@outbox.log)
+    and @outbox.confirmed >= before.outbox.confirmed
+    and @handled >= before.handled
+    and @attempt >= before.attempt
+    and (before.session is none or @session == before.session)
+    and (before.end is none or @end == before.end)
+}
+
+// Whether `ending` says how this session ended, and has every message that it still holds.
+pub spec fn Endpoint.ends_as(self, ending: Ending) -> Bool {
+  @end == End { reason: ending.reason, is_from_peer: ending.is_from_peer }
+    and @outbox.hands_back(ending.unconfirmed, @outbox.released, @outbox.log.size)
 }
 
 // Whether `error` is the right one for a message of this size that's refused.
