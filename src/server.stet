@@ -1,10 +1,19 @@
 // The end that takes connections, for any number of sessions.
 
 import ./endpoint { Ending, Endpoint, Options, Output, SendError, Sent, Status }
+import ./expected
 import ./frames { Frame, Reason, SessionId }
 import ./outbox { Count, Message }
 
 pub type Server { options: Options, sessions: Map<SessionId, Endpoint> = Map() }
+  // Every session has the options that the user set, and is kept under its own id.
+  claim every id, end in @sessions { end.options == @options and end.session == id }
+  claim every pub method { @options == old @options }
+
+  // A session is never overwritten, and is only forgotten by handing it back.
+  claim every pub method except [take_endings] {
+    every id, before in old @sessions { @sessions.get(id) is some(end) and end.continues(before) }
+  }
 
 // Stands for one of a Server's connections. Keep it beside the socket.
 pub type ServerConnection { pub readonly session: SessionId, attempt: Count }
@@ -24,7 +33,11 @@ pub Refusal is Shown {
 pub fn Refusal.farewell(self) -> Frame { :end(@reason, @handled) }
 
 // Each session gets these options, and so a budget of its own.
-pub fn Server.new(options: Options = Options {}) -> Server { Server { options } }
+pub fn Server.new(options: Options = Options {}) -> Server {
+  claim result.options == options and result.sessions.size == 0
+
+  Server { options }
+}
 
 // Takes the first frame of a connection. If it asks for a new session, that gets `fresh_id`, which
 // has to be random and never used before. The server chooses ids, so that a greeting that arrives
@@ -71,6 +84,16 @@ fn Server.resume(
 // Queues a message, whether or not the session has a connection, and returns its number.
 pub fn Server.send(edit self, session: SessionId, body: [u8], now: MonotonicTime) -> ignorable Count
     fails SendError {
+  claim if (old @sessions).get(session) is some(before) {
+    (end, answer) = expected.send(before, body, now)
+    @has_replaced(old self, session, end) and match answer {
+      :accepted(value) => succeeds and result == value
+      :refused(error) => fails error
+    }
+  } else {
+    fails :ended(:unknown_session) and identical(self, old self)
+  }
+
   edit endpoint = @sessions.get(session) else fail :ended(:unknown_session)
   endpoint.advance(now)
   endpoint.send(body)
@@ -80,6 +103,16 @@ pub fn Server.send(edit self, session: SessionId, body: [u8], now: MonotonicTime
 // client turns out to need one of them, the session can't be resumed.
 pub fn Server.send_evicting(edit self, session: SessionId, body: [u8], now: MonotonicTime) -> Sent
     fails SendError {
+  claim if (old @sessions).get(session) is some(before) {
+    (end, answer) = expected.send_evicting(before, body, now)
+    @has_replaced(old self, session, end) and match answer {
+      :accepted(value) => succeeds and result == value
+      :refused(error) => fails error
+    }
+  } else {
+    fails :ended(:unknown_session) and identical(self, old self)
+  }
+
   edit endpoint = @sessions.get(session) else fail :ended(:unknown_session)
   endpoint.advance(now)
   endpoint.send_evicting(body)
@@ -93,6 +126,13 @@ pub fn Server.receive(
   take frame: Frame,
   now: MonotonicTime,
 ) -> Message? {
+  claim if (old @sessions).get(connection.session) is some(before) {
+    (end, delivered) = expected.receive(before, connection.attempt, old frame, now)
+    @has_replaced(old self, connection.session, end) and result == delivered
+  } else {
+    result is none and identical(self, old self)
+  }
+
   edit endpoint = try @sessions.get(connection.session)
   endpoint.advance(now)
   endpoint.receive(connection.attempt, frame)
@@ -101,6 +141,13 @@ pub fn Server.receive(
 // Says what to do next with a connection. Ask again after each write, and after any other call
 // about its session.
 pub fn Server.next_output(edit self, connection: ServerConnection, now: MonotonicTime) -> Output {
+  claim if (old @sessions).get(connection.session) is some(before) {
+    (end, output) = expected.next_output(before, connection.attempt, now)
+    @has_replaced(old self, connection.session, end) and result == output
+  } else {
+    result == :hang_up(:session_ended) and identical(self, old self)
+  }
+
   edit endpoint = @sessions.get(connection.session) else return :hang_up(:session_ended)
   endpoint.advance(now)
   endpoint.next_output(connection.attempt)
@@ -108,6 +155,12 @@ pub fn Server.next_output(edit self, connection: ServerConnection, now: Monotoni
 
 // Reports that a connection broke. It's harmless if that one was already displaced.
 pub fn Server.disconnect(edit self, connection: ServerConnection) {
+  claim if (old @sessions).get(connection.session) is some(before) {
+    @has_replaced(old self, connection.session, expected.disconnect(before, connection.attempt))
+  } else {
+    identical(self, old self)
+  }
+
   edit endpoint = @sessions.get(connection.session) else return
   endpoint.disconnect(connection.attempt)
 }
@@ -115,6 +168,12 @@ pub fn Server.disconnect(edit self, connection: ServerConnection) {
 // Ends a session without waiting for messages to be confirmed. Its connection's next output tells
 // the client.
 pub fn Server.close(edit self, session: SessionId, now: MonotonicTime) {
+  claim if (old @sessions).get(session) is some(before) {
+    @has_replaced(old self, session, expected.close(before, now))
+  } else {
+    identical(self, old self)
+  }
+
   edit endpoint = @sessions.get(session) else return
   endpoint.advance(now)
   endpoint.close()
@@ -141,3 +200,10 @@ pub fn Server.take_endings(edit self, now: MonotonicTime) -> List<(SessionId, En
 pub fn Server.status(self, session: SessionId) -> Status? { @sessions.get(session)?.status() }
 
 pub fn Server.session_count(self) -> Size { @sessions.size }
+
+// Whether `session` now has this end, and every other session is just as it was `before`.
+spec fn Server.has_replaced(self, before: Server, session: SessionId, end: Endpoint) -> Bool {
+  identical(@sessions.get(session), some(end)) and every other: SessionId {
+    other == session or identical(@sessions.get(other), before.sessions.get(other))
+  }
+}

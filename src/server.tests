@@ -39,6 +39,16 @@ test "a connection that's known to be lost isn't reported as displaced" {
   expect server.accept(:resume(ann, 2, 0), spare, at(1s)).displaced is none
 }
 
+test "a connection that resumed can be lost too" {
+  var server = Server()
+  _ = server.start_talking(ann)
+  connection = server.accept(:resume(ann, 2, 0), spare, at(1s)).connection
+  server.disconnect(connection)
+  expect server.next_output(connection, at(1s)) == :hang_up(:disconnected)
+  expect server.receive(connection, :message(2, ['y'], 0), at(1s)) is none
+  expect server.accept(:resume(ann, 3, 0), spare, at(1s)).displaced is none
+}
+
 test "a refusal gives the reason, and the count that settles the client's messages" {
   var server = Server()
   _ = server.receive(server.start_talking(ann), :ack(1), at(0s))
@@ -78,6 +88,22 @@ test "sessions expire one by one, and each is handed back once" {
   expect server.take_endings(at(5m)) == []
   expect server.next_output(connection, at(5m)) == :hang_up(:session_ended)
   expect server.status(bo)?.confirmed == 2
+}
+
+test "whichever call comes first after the deadline finds the session expired" {
+  var server = Server(Options { drop_after: 10s, expire_after: 10s })
+  connection = server.start_talking(ann)
+  server.send(ann, "c", at(0s))
+
+  match each("send", "send_evicting", "receive", "next_output", "close") {
+    "send" => expect server.send(ann, "d", at(10s)) fails :ended(:expired)
+    "send_evicting" => expect server.send_evicting(ann, "d", at(10s)) fails :ended(:expired)
+    "receive" => expect server.receive(connection, :message(2, ['y'], 0), at(10s)) is none
+    "next_output" => expect server.next_output(connection, at(10s)) == :hang_up(:session_ended)
+    else => server.close(ann, at(10s))
+  }
+
+  expect server.status(ann)?.state == :ended(:expired)
 }
 
 test "a closed session waits to tell its client, but not for ever" {
