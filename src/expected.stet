@@ -6,7 +6,7 @@
 // say that the time can't be got around.
 
 import ./endpoint { Endpoint, Output, SendError, Sent }
-import ./frames { Frame }
+import ./frames { Frame, Reason, SessionId }
 import ./outbox { Count, Message }
 
 pub fn advance(take end: Endpoint, now: MonotonicTime) -> Endpoint {
@@ -22,6 +22,22 @@ pub fn dial(before: Endpoint, now: MonotonicTime) -> Endpoint {
   var end = advance(before, now)
   end.dial()
   end
+}
+
+// Also returns the reason, if the resumption is refused.
+pub fn resume(
+  before: Endpoint,
+  session: SessionId,
+  attempt: Count,
+  handled: Count,
+  now: MonotonicTime,
+) -> (Endpoint, Reason?) {
+  claim is_on_time(before, result.0, now)
+  claim if is_over(before, now) { result.1 is not none }
+
+  var end = advance(before, now)
+  end.resume(session, attempt, handled) catch reason { return (end, reason) }
+  (end, none)
 }
 
 pub type Answer<T> = accepted(T) | refused(SendError)

@@ -48,6 +48,40 @@ pub fn Server.accept(
   fresh_id: SessionId,
   now: MonotonicTime,
 ) -> Accepted fails Refusal {
+  // A new session never takes the place of one that's there.
+  claim if greeting is :open {
+    succeeds
+      and not (old @sessions).has(fresh_id)
+      and @has_replaced(old self, fresh_id, Endpoint.opened(fresh_id, @options, now))
+      and result.connection == ServerConnection { session: fresh_id, attempt: 0 }
+      and result.is_new
+      and result.displaced is none
+  }
+
+  claim if greeting is :resume(session, attempt, handled) {
+    if (old @sessions).get(session) is some(before) {
+      (end, refused) = expected.resume(before, session, attempt, handled, now)
+      was_connected = expected.advance(before, now).link is not :down(_)
+      older = ServerConnection { session, attempt: before.attempt }
+
+      @has_replaced(old self, session, end)
+        and if refused is some(reason) {
+          fails refusal and refusal == Refusal { reason, handled: before.handled }
+        } else {
+          succeeds
+            and result.connection == ServerConnection { session, attempt }
+            and not result.is_new
+            and result.displaced == if was_connected { some(older) } else { none }
+        }
+    } else {
+      fails Refusal { reason: :unknown_session, handled: 0 } and identical(self, old self)
+    }
+  }
+
+  claim if greeting is not :open | :resume(_, _, _) {
+    fails Refusal { reason: :bad_greeting, handled: 0 } and identical(self, old self)
+  }
+
   match greeting {
     :open => @open(fresh_id, now)
     :resume(session, attempt, handled) =>

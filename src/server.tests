@@ -1,3 +1,5 @@
+import sim
+import tasks
 import ./outbox { Budget }
 
 const ann = SessionId { high: 0, low: 1 }
@@ -65,6 +67,8 @@ test "a refusal gives the reason, and the count that settles the client's messag
   expect ending.reason == reason and ending.unconfirmed.map(message => message.body) == [['b']]
 }
 
+expect Refusal { reason: :expired, handled: 2 }.farewell() == :end(:expired, 2)
+
 test "a stranger is refused, and leaves nothing behind" {
   var server = Server()
   expect server.accept(:resume(ann, 1, 0), spare, at(0s)) fails Refusal {
@@ -75,6 +79,16 @@ test "a stranger is refused, and leaves nothing behind" {
   expect server.accept(:ack(0), spare, at(0s)) fails Refusal { reason: :bad_greeting, .. }
   expect server.send(ann, "a", at(0s)) fails :ended(:unknown_session)
   expect server.session_count() == 0 and server.status(ann) is none
+}
+
+test "an id that's in use is a panic, and not a new session" {
+  sim.allow_panics(1)
+
+  expect tasks.isolated(() => {
+    var server = Server()
+    _ = server.start_talking(ann)
+    server.accept(:open, ann, at(0s)).is_new
+  }) fails tasks.StopReport { reason: :panic, .. }
 }
 
 test "sessions expire one by one, and each is handed back once" {
