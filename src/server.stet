@@ -218,16 +218,65 @@ pub fn Server.close(edit self, session: SessionId, now: MonotonicTime) {
 //
 // Nothing else frees a session, so call this every few seconds. It visits every session.
 pub fn Server.take_endings(edit self, now: MonotonicTime) -> List<(SessionId, Ending)> {
+  // Each session is either handed back, if it's finished, or else kept.
+  claim every id, before in old @sessions {
+    end = expected.advance(before, now)
+    if is_finished(end) {
+      not @sessions.has(id) and any taken in result { taken.0 == id and end.ends_as(taken.1) }
+    } else {
+      identical(@sessions.get(id), some(end))
+    }
+  }
+
+  // Nothing else is handed back, and nothing twice.
+  claim every id, _ in @sessions { (old @sessions).has(id) }
+  claim result.size == old @sessions.size - @sessions.size
+
+  over = @find_finished(now)
+  spec swept = @sessions
+  var endings = List<(SessionId, Ending)>()
+  endings.reserve(over.size)
+
+  for at, session in over {
+    invariant endings.size == at and @sessions.size == swept.size - at
+    invariant every index, taken in endings {
+      taken.0 == over[index] and swept.get(taken.0) is some(end) and end.ends_as(taken.1)
+    }
+
+    invariant every id: SessionId {
+      if over[..at].has(id) {
+        not @sessions.has(id)
+      } else {
+        identical(@sessions.get(id), swept.get(id))
+      }
+    }
+
+    endpoint = @sessions.swap_remove(session) else panic("it was just found")
+    endings.push((session, endpoint.into_ending()))
+  }
+
+  endings
+}
+
+// Lets the time pass in every session, and returns those that are then finished.
+fn Server.find_finished(edit self, now: MonotonicTime) -> List<SessionId> {
+  claim @options == old @options and @sessions.size == old @sessions.size
+  claim every id: SessionId { @sessions.has(id) == (old @sessions).has(id) }
+  claim every id, before in old @sessions {
+    identical(@sessions.get(id), some(expected.advance(before, now)))
+  }
+
+  claim every id: SessionId {
+    result.has(id) == (@sessions.get(id) is some(end) and is_finished(end))
+  }
+
   var over = List<SessionId>()
   for session, edit endpoint in @sessions {
     endpoint.advance(now)
     if endpoint.end is not none and endpoint.link is :down(_) { over.push(session) }
   }
 
-  over.map(session => {
-    endpoint = @sessions.swap_remove(session) else panic("it was just found")
-    (session, endpoint.into_ending())
-  })
+  over
 }
 
 // How a session stood at the latest time that it was given, or none if it's unknown.
@@ -241,3 +290,6 @@ spec fn Server.has_replaced(self, before: Server, session: SessionId, end: Endpo
     other == session or identical(@sessions.get(other), before.sessions.get(other))
   }
 }
+
+// Whether a session has ended, and has nothing left to tell its client.
+spec fn is_finished(end: Endpoint) -> Bool { end.end is not none and end.link is :down(_) }
