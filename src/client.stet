@@ -138,3 +138,5 @@ pub fn Client.session(self) -> SessionId? { @endpoint.session }
 
 // How things stood at the latest time that the Client was given.
 pub fn Client.status(self) -> Status { @endpoint.status() }
+
+internal spec fn Client.end(self) -> Endpoint { @endpoint }
