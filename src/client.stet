@@ -140,3 +140,5 @@ pub fn Client.session(self) -> SessionId? { @endpoint.session }
 pub fn Client.status(self) -> Status { @endpoint.status() }
 
 internal spec fn Client.end(self) -> Endpoint { @endpoint }
+
+internal spec fn ClientConnection.is_attempt(self, attempt: Count) -> Bool { @attempt == attempt }

@@ -5,8 +5,11 @@
 // network keeps every frame that was written for the session, and a read picks any of them, so
 // frames may be lost, repeated and reordered. The Server's other sessions may do anything.
 
+part catching_up
+
 import ./client { Client, ClientConnection }
 import ./endpoint { Endpoint, Options }
+import ./expected
 import ./frames { Frame, SessionId }
 import ./outbox { Count, Message, Unconfirmed }
 import ./server { Server, ServerConnection }
@@ -53,6 +56,12 @@ pub type Conversation {
   } else {
     not @down.is_over and @down.sent.size == 0 and @up.delivered.size == 0
   }
+
+  // The client's next attempt is newer than any that the server can have seen.
+  claim every frame in @up.frames {
+    if frame is :resume(_, attempt, _) { attempt <= @client.end().attempt }
+  }
+  claim if @server.end(@session) is some(end) { end.attempt <= @client.end().attempt }
 
 // Whether each of the first `count` messages has been delivered or handed back.
 spec fn Stream.accounts_for(self, count: Int) -> Bool {

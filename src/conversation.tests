@@ -22,3 +22,22 @@ test "a conversation delivers, and hands back what it didn't" {
   expect talk.up.returned.map(back => (back.number, back.was_written)) == [(2, true), (3, false)]
   expect talk.down.returned.map(back => back.body) == [['x']]
 }
+
+test "catching up replays what was lost, in both directions" {
+  var talk = Conversation(session, Options {}, Options {})
+  near = talk.client_connects(start)
+  far = talk.server_accepts(:open, session, start) else panic("a new session is never refused")
+  talk.client_writes(near, start)
+  talk.server_writes(far, start)
+  talk.client_reads(near, 0, start)
+  for body in ["a", "b"] {
+    talk.client_sends(copy body.bytes, start)
+    talk.server_sends(session, copy body.bytes, start)
+    talk.client_writes(near, start)
+  }
+
+  talk.server_reads(far, :message(1, ['a'], 0), start)
+  talk.catch_up(start + 1m)
+  expect talk.up.frames[3..] == [:resume(session, 2, 0), :message(2, ['b'], 0)]
+  expect talk.up.delivered == [['a'], ['b']] and talk.down.delivered == [['a'], ['b']]
+}

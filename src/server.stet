@@ -286,6 +286,8 @@ pub fn Server.session_count(self) -> Size { @sessions.size }
 
 internal spec fn Server.end(self, session: SessionId) -> Endpoint? { @sessions.get(session) }
 
+internal spec fn ServerConnection.is_attempt(self, attempt: Count) -> Bool { @attempt == attempt }
+
 // Whether `session` now has this end, and every other session is just as it was `before`.
 spec fn Server.has_replaced(self, before: Server, session: SessionId, end: Endpoint) -> Bool {
   identical(@sessions.get(session), some(end)) and every other: SessionId {
