@@ -1,3 +1,5 @@
+import sim
+import tasks
 import ./outbox { Budget, Unconfirmed }
 
 const session = SessionId { high: 1, low: 2 }
@@ -109,6 +111,30 @@ test "the next session has the options that the user set" {
   expect client.send("a", at(1s)) == 1
   expect client.send("b", at(1s)) fails :full
   expect client.take_ending(at(10s))?.reason == :expired
+}
+
+test "a client that closes before its greeting writes nothing" {
+  var client = Client()
+  connection = client.connect(at(0s))
+  if each(true, false) { client.disconnect(connection) }
+  client.close(at(0s))
+  expect client.next_output(connection, at(0s)) == :hang_up(:session_ended)
+}
+
+expect Options {} == Options {
+  budget: Budget { messages: 10_000, bytes: 1024 * 1024 },
+  drop_after: 30s,
+  expire_after: 5m,
+}
+
+test "options that are out of range are a panic" {
+  sim.allow_panics(1)
+  (messages, drop_after) = each((0, 1s), (1, 0s), (1, 6m))
+
+  expect tasks.isolated(() => Options {
+    budget: Budget { messages },
+    drop_after,
+  }) fails tasks.StopReport { reason: :panic, .. }
 }
 
 test "send says whether waiting would help" {

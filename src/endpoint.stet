@@ -161,7 +161,7 @@ pub fn Endpoint.opened(session: SessionId, options: Options, now: MonotonicTime)
 // this session can't be taken for one of the next.
 pub fn Endpoint.successor(self) -> Endpoint {
   claim result.is_fresh(@options, @now) and result.session is none
-  claim result.attempt == @attempt and result.link is :down(_)
+  claim result.attempt == @attempt and result.link == :down(:session_ended)
 
   Endpoint { ..Endpoint(@options, @now), attempt: @attempt, link: :down(:session_ended) }
 }
@@ -539,8 +539,12 @@ fn Endpoint.drop_link(edit self, why: HangUp) {
 pub fn Endpoint.close(edit self) {
   claim if old @end is none { @has_ended_here(:closed) } else { identical(self, old self) }
 
-  // A peer that's listening is told.
-  claim if old @link is :awaiting_welcome | :welcoming(_) | :up { @link == :leaving(:closed) }
+  // The peer is told, unless there's no connection that has been greeted.
+  claim if old @link is :awaiting_welcome | :welcoming(_) | :up {
+    @link == :leaving(:closed)
+  } else if old @end is none {
+    @link == :down(:session_ended)
+  }
 
   if @end is none { @leave(:closed) }
 }
@@ -569,6 +573,22 @@ pub fn Endpoint.into_ending(take self) -> Ending {
 }
 
 pub fn Endpoint.status(self) -> Status {
+  spec held = @outbox.log[@outbox.released..]
+
+  claim result.sent == @outbox.log.size
+    and result.confirmed == @outbox.confirmed
+    and result.handled == @handled
+    and result.held_messages == held.size
+    and result.held_bytes == held.sum(message => message.size)
+    and result.expires_at == @heard_at + @options.expire_after
+
+  claim match result.state {
+    :ended(reason) => @end is some(end) and end.reason == reason
+    :connected => @end is none and @link is :up
+    :disconnected => @end is none and @link is :down(_)
+    :connecting => @end is none and @link is not :up | :down(_)
+  }
+
   Status {
     state: @state(),
     sent: @outbox.accepted,

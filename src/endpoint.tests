@@ -164,3 +164,7 @@ test "a time that's out of order doesn't turn the clock back" {
   _ = client.receive(1, :ack(0))
   expect client.expires_at() == at(20s + 5m)
 }
+
+expect SendError.full.text().contains("until the peer confirms")
+expect SendError.too_large.text().contains("larger than the session's whole budget")
+expect SendError.ended(:expired).text() == "the session expired"

@@ -280,7 +280,11 @@ fn Server.find_finished(edit self, now: MonotonicTime) -> List<SessionId> {
 }
 
 // How a session stood at the latest time that it was given, or none if it's unknown.
-pub fn Server.status(self, session: SessionId) -> Status? { @sessions.get(session)?.status() }
+pub fn Server.status(self, session: SessionId) -> Status? {
+  claim if @sessions.get(session) is some(end) { result == end.status() } else { result is none }
+
+  @sessions.get(session)?.status()
+}
 
 pub fn Server.session_count(self) -> Size { @sessions.size }
 

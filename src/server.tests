@@ -68,6 +68,7 @@ test "a refusal gives the reason, and the count that settles the client's messag
 }
 
 expect Refusal { reason: :expired, handled: 2 }.farewell() == :end(:expired, 2)
+expect Refusal { reason: :expired }.text() == "the session expired"
 
 test "a stranger is refused, and leaves nothing behind" {
   var server = Server()
@@ -96,7 +97,7 @@ test "sessions expire one by one, and each is handed back once" {
   connection = server.start_talking(ann)
   _ = server.start_talking(bo)
   _ = server.accept(:resume(bo, 2, 2), spare, at(1m))
-  expect server.take_endings(at(5m - 1us)) == []
+  expect server.take_endings(at(5m - 1us)) == [] and server.session_count() == 2
   [(session, ending)] = server.take_endings(at(5m)) else panic("one session has ended")
   expect session == ann and ending.reason == :expired and ending.unconfirmed.size == 2
   expect server.take_endings(at(5m)) == []
