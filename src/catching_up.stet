@@ -19,14 +19,16 @@ pub fn Conversation.catch_up(edit self, now: MonotonicTime) {
   @take_welcome(near, now)
 
   for done in 0..@up.sent.size - @up.delivered.size {
-    invariant @is_client_ready(near, now) and @is_server_ready(far, now)
+    // Each frame delivers one message, and the other direction waits.
     invariant @up.has_moved(old @up, frames: 1 + done, delivered: done)
     invariant @down.has_moved(old @down, frames: 1, delivered: 0)
+    invariant @is_client_ready(near, now) and @is_server_ready(far, now)
 
     @carry_up(near, far, now)
   }
 
   for done in 0..@down.sent.size - @down.delivered.size {
+    // The two ends stay connected and in step.
     invariant @is_client_ready(near, now) and @is_server_ready(far, now)
     invariant @up.has_moved(old @up, frames: 1 + (old @up).missed(), delivered: (old @up).missed())
     invariant @down.has_moved(old @down, frames: 1 + done, delivered: done)

@@ -119,7 +119,6 @@ fn Stream.take_back(edit self, messages: [Unconfirmed], from: ProofOnly<Count>) 
 
   spec before = @returned
   @returned.extend(messages)
-  prove every index, back in before { @returned[index].number == back.number }
   prove every number in from + 1..=from + messages.size {
     @returned[before.size + number - from - 1].number == number
   }
