@@ -255,6 +255,24 @@ test "whatever happens, each message is delivered or handed back" (seed: u64) {
   }
 }
 
+test "what the server writes to one session never gets into the client's next" (seed: u64) {
+  var rng = random.new(seed), world = World { now: Clock.monotonic() }
+  world.connect()
+  for _ in 0..200 { world.take_step(edit rng, is_gentle: true) }
+
+  // The client's last frames are lost, so the server goes on writing to the old session.
+  world.client.close(world.now)
+  expect world.client.take_ending(world.now)?.reason == :closed
+  for edit wire in world.wires { wire.up.clear() }
+  world.upward = Stream {}
+
+  world.connect()
+  for _ in 0..200 { world.take_step(edit rng, is_gentle: true) }
+  world.connect()
+  world.exchange(world.wires.size - 1, 12)
+  world.expect_all_delivered()
+}
+
 test "the bad network is bad enough to end sessions in each way, and lets others through" {
   worlds = List.filled_by(100, seed => run(u64(seed), is_gentle: false))
   states = worlds.map(world => world.client.status().state)
