@@ -26,11 +26,12 @@
   those up to `status().confirmed`.
 - A client's old connection is displaced as soon as it calls `connect`, even if the new one fails.
 - A frame that's out of place, or a gap in the numbers, costs the connection but not the session. A
-  repeated message or an old ack is ignored. An ack for a message never written ends the session.
+  repeated message or an old ack is ignored. An ack, a ping or a message that counts one never
+  written ends the session. A farewell that does so confirms nothing.
 - `send_evicting` never evicts a message that the peer certainly lacks, so it can still be `:full`.
 - `close` doesn't wait for confirmations. To finish cleanly, wait until `status().held_messages` is 0.
   With no connection, the peer isn't told, and its end expires.
 - A client's time to expire starts with its first message or its first welcome. After `take_ending`,
-  it starts a new session.
+  it starts a new session, with the same options.
 - If a welcome to a new session is lost, the client opens another, and the first one expires.
 - Once `take_endings` has returned a session, a client that asks for it hears `unknown_session`.

@@ -76,28 +76,60 @@ them out of logs. To tie a session to a user, check the id in a `:resume` frame 
 Tasks that share a Client or a Server do so through a port, as in tests/races.tests.
 
 ## What's proved
-A Client and each of a Server's sessions run the same code, src/endpoint.stet. These are proved of it:
-- **Once and in order.** Between two ends, what's delivered is always the start of what was sent,
-  however frames are lost, repeated or reordered. No message counts as confirmed before it's
-  delivered (src/proved.stet).
+Of the calls that you make, on a `Client` and on each session of a `Server`:
 - **Resuming.** A count on a new connection ends the session, with the right reason, exactly when it
   needs a message that isn't held or claims one that was never written. Otherwise writing goes on
   from the first message that was missed.
-- **Displacing.** An older connection delivers nothing, writes nothing and changes nothing, and its
-  late greeting changes nothing either.
+- **Confirming.** The count in a message, an ack or a ping confirms just that many, or ends the
+  session if they weren't all written.
+- **Displacing.** An older connection delivers nothing and writes nothing. Its frames, its late
+  greeting and its `disconnect` change nothing, though a call's `now` still counts. That holds
+  across a client's sessions too.
 - **Nothing vanishes.** A message is let go only when it's confirmed or handed back by
-  `send_evicting`. An ending has exactly the rest, each marked with whether it was written.
-- **The budget** is never exceeded, and `send` takes any message that fits while the session lasts.
-- **Expiry.** Time ends a session exactly when the peer has been silent for `expire_after`. A session
-  that has ended stays ended.
+  `send_evicting`. An ending has exactly the rest, each marked with whether it was written. A session
+  is never overwritten, and is only forgotten by handing over its ending, once.
+- **The budget** that you set is never exceeded, in any session. While the session lasts, `send`
+  takes any message that fits, and `send_evicting` takes any that can be made to fit, evicting no
+  more than it must.
+- **Expiry.** Each call that takes `now` expires its session exactly when the peer has been silent
+  for `expire_after`, before it does anything else. A client's time starts with its first message or
+  welcome. A session that has ended stays ended, and takes, writes and delivers no more messages.
+- **Keeping alive.** A connection is dropped as silent exactly at `drop_after`. One with no message
+  to write pings halfway, and answers a ping or a delivery. `:wait_until` never sleeps past those
+  times or the expiry.
+- **Sessions are apart.** A call about one of a Server's sessions leaves the others as they were.
 - A frame reads back from its bytes.
 
+Those are claimed of one end in src/endpoint.stet, and src/expected.stet ties each call to them.
+
+Of a Client and a Server together, for one session, however its frames are lost, repeated or
+reordered, and whatever the Server's other sessions do (src/conversation.stet):
+- **Once and in order.** In each direction, what's delivered is always the start of what was sent.
+  No message counts as confirmed before it's delivered.
+- **Delivered or handed back.** Once a sender has its ending, each of its messages is one or the
+  other, or both. One that's marked as not written is never delivered.
+- **One good connection is enough.** If the client has been welcomed, neither end has ended or
+  expired, and no undelivered message was evicted, then resuming succeeds and delivers every message,
+  writing just those that were missed (src/catching_up.stet).
+
+### Where the proofs stop
+- Those about both ends suppose that each reads only frames that the other wrote for this session,
+  and that its id is never given to another. Your transport and your `fresh_id` have to see to that.
+- The good connection is one on which no time passes, and which carries all of the client's messages
+  and then the server's.
+- The claims are about calls that return. The package can panic in the two checks below, in three
+  checks of its own state, and if a count passes 2^56.
+
 ## What's only tested
-- The Client and the Server themselves: finding a connection's session, passing on the time,
-  handing over each ending once, and keeping one session apart from the next.
-- Pings, dropping a silent connection, and that every message does get through once a connection
-  holds. tests/network.tests runs both ends over connections that stall, break and overtake.
-- Size, in test/large.stet. On one core, about 3 million messages of 100 bytes a second go through
-  both ends, and `take_endings` looks through 200,000 sessions in 3 ms.
+- That a session opens, and that messages get through when the two directions interleave and time
+  passes. tests/network.tests runs both ends over connections that stall, break and overtake, with
+  lost welcomes and a client's second session.
+- That pings keep an idle session up between ends with different timeouts.
+- Tasks that race to resume one session, in tests/races.tests.
+- The bytes of each kind of frame, the default `Options`, the texts of errors, `session_count`, and
+  that a Client's `status` and `session` report its own end.
+- Size, in test/large.stet. On one core, 2 to 3 million messages of 100 bytes a second go through
+  both ends, and `take_endings` looks through 200,000 sessions in 3 to 7 ms.
 
 Checked at run time, by a panic: that `Options` are in range, and that `fresh_id` isn't in use.
+Nothing checks that an id wasn't used by a session that has since been forgotten.
