@@ -89,8 +89,8 @@ Of the calls that you make, on a `Client` and on each session of a `Server`:
   `send_evicting`. An ending has exactly the rest, each marked with whether it was written. A session
   is never overwritten, and is only forgotten by handing over its ending, once.
 - **The budget** that you set is never exceeded, in any session. While the session lasts, `send`
-  takes any message that fits, and `send_evicting` takes any that can be made to fit, evicting no
-  more than it must.
+  takes any message that fits, and `send_evicting` takes any that fits beside those that the
+  connection has yet to write, evicting no more than it must.
 - **Expiry.** Each call that takes `now` expires its session exactly when the peer has been silent
   for `expire_after`, before it does anything else. A client's time starts with its first message or
   welcome. A session that has ended stays ended, and takes, writes and delivers no more messages.
