@@ -56,6 +56,28 @@ test "a client that never connects gets its messages back, once" {
   expect client.take_ending(at(6m)) is none
 }
 
+test "a client that's answered, but never welcomed back, gets its messages back on time" {
+  var client = Client()
+  _ = client.connect_and_be_welcomed(at(0s))
+  client.send("a", at(0s))
+
+  // These are what an echo, another session or a confused server might say.
+  answer: Frame = each(:resume(session, 2, 0), :welcome(SessionId { high: 3, low: 4 }, 0), :ack(0))
+  for minute in 1..5 {
+    now = at(minute * 1m)
+    connection = client.connect(now)
+    _ = client.next_output(connection, now)
+    _ = client.receive(connection, answer, now)
+    expect client.next_output(connection, now) == :hang_up(:unexpected_frame)
+  }
+
+  expect client.take_ending(at(5m)) == Ending {
+    reason: :expired,
+    is_from_peer: false,
+    unconfirmed: [Unconfirmed { number: 1, body: ['a'], was_written: false }],
+  }
+}
+
 test "whichever call comes first after the deadline finds the session expired" {
   var client = Client(Options { drop_after: 10s, expire_after: 10s })
   connection = client.connect_and_be_welcomed(at(0s))
