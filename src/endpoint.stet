@@ -108,6 +108,13 @@ pub type Endpoint {
   claim @quiet_since <= @now
   claim if @link is :up | :welcoming(_) { @quiet_since <= @heard_at }
 
+  // Only a connection that has joined the session can keep it from expiring.
+  claim every pub method {
+    if (old self).is_in_use() and @end is none and @heard_at != old @heard_at {
+      old @link is :up | :welcoming(_) or @link is :up | :welcoming(_)
+    }
+  }
+
   // A displaced connection never becomes the latest again.
   claim every pub method { @attempt >= old @attempt }
 
