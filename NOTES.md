@@ -33,5 +33,6 @@
   With no connection, the peer isn't told, and its end expires.
 - A client's time to expire starts with its first message or its first welcome. After `take_ending`,
   it starts a new session, with the same options.
+- On a new connection, only a welcome into the client's own session puts off its expiry.
 - If a welcome to a new session is lost, the client opens another, and the first one expires.
 - Once `take_endings` has returned a session, a client that asks for it hears `unknown_session`.

@@ -371,18 +371,21 @@ pub fn Endpoint.receive(edit self, attempt: Count, take frame: Frame) -> Message
     @link is :down(:unexpected_frame) and @end is none and identical(@outbox, old @outbox)
   }
 
-  // Whatever is heard puts off the expiry and the next ping. A delivery or a ping earns an ack.
-  claim if is_heard {
+  // Whatever is heard from the peer puts off the expiry and the next ping.
+  claim if is_heard and (is_welcome or old @link is :up | :welcoming(_)) {
     @heard_at == old @now and @quiet_since == old @now and not @has_pinged
   }
 
+  // A delivery or a ping earns an ack.
   claim @owes_ack
     == (old @owes_ack or result is not none or (is_heard and is_traffic and old frame is :ping(_)))
 
   claim @outbox.confirmed <= max(old @outbox.confirmed, (old frame).handled_count())
 
   if attempt != @attempt or @link is :down(_) | :leaving(_) { return none }
-  @hear()
+
+  // Until a client is welcomed, it can't tell that it has reached its peer.
+  if @link is :up | :welcoming(_) { @hear() }
 
   match take frame {
     :welcome(session, handled) if @awaits(session) => @take_welcome(session, handled)
@@ -408,8 +411,9 @@ fn Endpoint.awaits(self, session: SessionId) -> Bool {
 }
 
 fn Endpoint.take_welcome(edit self, session: SessionId, handled: Count) {
-  proved require @link is :awaiting_welcome and @quiet_since == @heard_at
+  proved require @link is :awaiting_welcome
 
+  @hear()
   @session = session
   @link = :up
   @outbox.rewind(handled) catch mismatch { @leave(reason_for(mismatch)) }
