@@ -273,6 +273,30 @@ test "what the server writes to one session never gets into the client's next" (
   world.expect_all_delivered()
 }
 
+test "a session outlives a connection that's refused for its greeting" {
+  var world = World { now: Clock.monotonic() }
+  world.connect()
+  world.exchange(0, 1)
+  world.client_sends(0, may_evict: false)
+  world.connect()
+  world.client_writes(1)
+
+  if each("repeated", "overtaken") == "repeated" {
+    // A proxy tries the greeting twice, and only the second answer gets back.
+    _ = world.server.accept(decoded(world.wires[1].up[0]), SessionId { high: 1, low: 0 }, world.now)
+  } else {
+    // A frame that was queued for the old socket goes out on the new one.
+    world.wires[1].up.push_front(Frame.ack(0).encode())
+  }
+
+  world.exchange(1, 1)
+  expect world.client.next_output(world.wires[1].at_client, world.now)
+    == :hang_up(:unexpected_frame)
+  world.connect()
+  world.exchange(2, 2)
+  world.expect_all_delivered()
+}
+
 test "the bad network is bad enough to end sessions in each way, and lets others through" {
   worlds = List.filled_by(100, seed => run(u64(seed), is_gentle: false))
   states = worlds.map(world => world.client.status().state)
