@@ -10,7 +10,7 @@ part catching_up
 import ./client { Client, ClientConnection }
 import ./endpoint { Endpoint, Options }
 import ./expected
-import ./frames { Frame, SessionId }
+import ./frames { Frame, Reason, SessionId }
 import ./outbox { Count, Message, Unconfirmed }
 import ./server { Server, ServerConnection }
 
@@ -46,6 +46,14 @@ pub type Conversation {
   // What's handed back was sent. If it's marked as never written, it's safe to send again.
   claim @up.returns_truly() and @down.returns_truly()
 
+  // Neither end is told that the session is over unless it is at the other, and for that reason.
+  claim if not @up.is_over and @client.end().end is some(end) and end.is_from_peer {
+    @has_server_ended(end.reason)
+  }
+  claim if @server.end(@session)?.end is some(end) and end.is_from_peer {
+    @has_client_ended(end.reason)
+  }
+
   // The rest say why: no frame lies, and each end agrees with what its application saw.
   claim @up.has_true_frames(@down) and @down.has_true_frames(@up)
   claim @up.is_over or agrees(@client.end(), @up, @down)
@@ -57,11 +65,33 @@ pub type Conversation {
     not @down.is_over and @down.sent.size == 0 and @up.delivered.size == 0
   }
 
+  // A farewell is true, and nobody can ask to resume the session until it has been opened.
+  claim every frame in @up.frames {
+    if frame is :end(reason, _) { @has_client_ended(reason) }
+  }
+  claim every frame in @down.frames {
+    if frame.ending_reason() is some(reason) { @has_server_ended(reason) }
+  }
+  claim if not @is_opened {
+    @down.frames.size == 0
+      and @client.end().session is none
+      and every frame in @up.frames { frame is not :resume(_, _, _) }
+  }
+
   // The client's next attempt is newer than any that the server can have seen.
   claim every frame in @up.frames {
     if frame is :resume(_, attempt, _) { attempt <= @client.end().attempt }
   }
   claim if @server.end(@session) is some(end) { end.attempt <= @client.end().attempt }
+
+// Whether the client's end of the session has been handed back, or else has ended for this reason.
+spec fn Conversation.has_client_ended(self, reason: Reason) -> Bool {
+  @up.is_over or @client.end().end?.reason == reason
+}
+
+spec fn Conversation.has_server_ended(self, reason: Reason) -> Bool {
+  @down.is_over or @server.end(@session)?.end?.reason == reason
+}
 
 // Whether each of the first `count` messages has been delivered or handed back.
 spec fn Stream.accounts_for(self, count: Int) -> Bool {

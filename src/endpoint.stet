@@ -96,6 +96,7 @@ pub type Endpoint {
 }
   // A session that has ended can only say goodbye, and stays ended.
   claim if @end is none { @link is not :leaving(_) } else { @link is :down(_) | :leaving(_) }
+  claim if @link is :leaving(reason) { @has_ended_here(reason) }
   claim every pub method {
     if old @end is not none { @end == old @end }
   }

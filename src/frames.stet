@@ -56,3 +56,8 @@ pub spec fn Frame.handled_count(self) -> Int {
     :ack(count) | :ping(count) | :end(_, count) => count
   }
 }
+
+// Why the session is over, if this frame says that it is. Two refusals are only of a connection.
+pub spec fn Frame.ending_reason(self) -> Reason? {
+  if self is :end(reason, _) and reason is not :superseded | :bad_greeting { reason } else { none }
+}
