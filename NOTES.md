@@ -20,6 +20,7 @@
 6. A session never holds more than its budget.
 7. A session expires when the peer has been silent for the time that I set, and not before. Once it
    has ended, it stays ended.
+8. My peer never tells me that a session is over while it's still going at that end.
 
 ## Other rules that a user would notice
 - Messages are numbered from 1 in each direction, and `send` returns the number. The peer has handled
@@ -28,6 +29,8 @@
 - A frame that's out of place, or a gap in the numbers, costs the connection but not the session. A
   repeated message or an old ack is ignored. An ack, a ping or a message that counts one never
   written ends the session. A farewell that does so confirms nothing.
+- A refusal for `superseded` or `bad_greeting` costs only that connection. The client hangs up with
+  `:unexpected_frame`, and can resume on another.
 - `send_evicting` never evicts a message that the peer certainly lacks, so it can still be `:full`.
 - `close` doesn't wait for confirmations. To finish cleanly, wait until `status().held_messages` is 0.
   With no connection, the peer isn't told, and its end expires.

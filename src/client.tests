@@ -61,8 +61,14 @@ test "a client that's answered, but never welcomed back, gets its messages back 
   _ = client.connect_and_be_welcomed(at(0s))
   client.send("a", at(0s))
 
-  // These are what an echo, another session or a confused server might say.
-  answer: Frame = each(:resume(session, 2, 0), :welcome(SessionId { high: 3, low: 4 }, 0), :ack(0))
+  // These are what an echo, another session, a confused server and a takeover look like.
+  answer: Frame = each(
+    :resume(session, 2, 0),
+    :welcome(SessionId { high: 3, low: 4 }, 0),
+    :ack(0),
+    :end(:superseded, 0),
+  )
+
   for minute in 1..5 {
     now = at(minute * 1m)
     connection = client.connect(now)

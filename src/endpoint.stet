@@ -313,6 +313,7 @@ pub fn Endpoint.receive(edit self, attempt: Count, take frame: Frame) -> Message
   spec is_latest = attempt == old @attempt
   spec is_heard = is_latest and old @link is not :down(_) | :leaving(_)
   spec claimed = (old frame).handled_count()
+  spec ending_reason = (old frame).ending_reason()
   spec is_traffic = old @link is :up and old frame is :message(_, _, _) | :ack(_) | :ping(_)
   spec is_welcome = old @link is :awaiting_welcome
     and old frame is :welcome(session, _)
@@ -358,7 +359,7 @@ pub fn Endpoint.receive(edit self, attempt: Count, take frame: Frame) -> Message
 
   // The peer's farewell ends the session, and confirms what it can. If this end refuses a count, it
   // tells the peer why.
-  claim if is_heard and old frame is :end(reason, _) {
+  claim if is_heard and ending_reason is some(reason) {
     @end == End { reason, is_from_peer: true }
       and @link is :down(_)
       and @outbox.confirmed
@@ -368,7 +369,7 @@ pub fn Endpoint.receive(edit self, attempt: Count, take frame: Frame) -> Message
   }
 
   // Any other frame is out of place, which costs the connection but not the session.
-  claim if is_heard and not is_traffic and not is_welcome and old frame is not :end(_, _) {
+  claim if is_heard and not is_traffic and not is_welcome and ending_reason is none {
     @link is :down(:unexpected_frame) and @end is none and identical(@outbox, old @outbox)
   }
 
@@ -396,7 +397,7 @@ pub fn Endpoint.receive(edit self, attempt: Count, take frame: Frame) -> Message
       @owes_ack = true
       @take_ack(handled)
     }
-    :end(reason, handled) => {
+    :end(reason, handled) if reason.ends_session() => {
       // If the count is impossible, it confirms nothing, and every message is handed back.
       @outbox.confirm(handled) catch _ {}
       @stop(reason, is_from_peer: true)

@@ -7,7 +7,7 @@ import ./outbox { Count, Message }
 // Whoever knows a session's id can resume it, so it has to be random, and kept as a password is.
 pub type SessionId = uuid.Uuid
 
-// Why a session is over, or can't be had.
+// Why a session is over, or why a connection can't have it.
 pub table Reason     | explanation: Str {
   closed             | "the session was closed"
   expired            | "the session expired"
@@ -20,6 +20,14 @@ pub table Reason     | explanation: Str {
 
 pub Reason is Shown {
   fn text(self) -> Text { @explanation }
+}
+
+// Whether the session is over. If not, just one connection was refused, and another may succeed.
+pub fn Reason.ends_session(self) -> Bool {
+  match self {
+    :closed | :expired | :unknown_session | :message_not_held | :message_never_sent => true
+    :superseded | :bad_greeting => false
+  }
 }
 
 // In each frame, `handled` is how many of the other end's messages the writer has handled.
