@@ -119,6 +119,14 @@ test "a client that isn't in use doesn't expire" {
   expect client.status().expires_at == at(2h + 5m)
 }
 
+test "a client that isn't in use has no time to expire in its status" {
+  var client = Client()
+  expect client.status().expires_at == MonotonicTime.distant_future()
+  client.send("a", at(0s))
+  expect client.take_ending(at(1h))?.reason == :expired
+  expect client.status().expires_at == MonotonicTime.distant_future()
+}
+
 test "a connection of an old session can't deliver into the next one" {
   var client = Client()
   stale = client.connect_and_be_welcomed(at(0s))
