@@ -595,6 +595,13 @@ pub fn Endpoint.status(self) -> Status {
     and result.held_bytes == held.sum(message => message.size)
     and result.expires_at == @heard_at + @options.expire_after
 
+  // If nothing more is heard, the session expires at the time that's shown, and not before.
+  claim every time: MonotonicTime {
+    if @end is none and time < MonotonicTime.distant_future() {
+      @expires_by(time) == (time >= result.expires_at)
+    }
+  }
+
   claim match result.state {
     :ended(reason) => @end is some(end) and end.reason == reason
     :connected => @end is none and @link is :up
