@@ -34,8 +34,9 @@
 - `send_evicting` never evicts a message that the peer certainly lacks, so it can still be `:full`.
 - `close` doesn't wait for confirmations. To finish cleanly, wait until `status().held_messages` is 0.
   With no connection, the peer isn't told, and its end expires.
-- A client's time to expire starts with its first message or its first welcome. After `take_ending`,
-  it starts a new session, with the same options.
+- A client's time to expire starts with its first message or its first welcome. Until then,
+  `status().expires_at` is the distant future. After `take_ending`, it starts a new session, with the
+  same options.
 - On a new connection, only a welcome into the client's own session puts off its expiry.
 - If a welcome to a new session is lost, the client opens another, and the first one expires.
 - Once `take_endings` has returned a session, a client that asks for it hears `unknown_session`.

@@ -57,7 +57,8 @@ pub data Status {
   held_messages: Size,
   held_bytes: Size,
 
-  // When the session expires, unless the peer is heard from first.
+  // When the session expires, unless the peer is heard from first. That's the distant future until
+  // a client has its first message or welcome.
   expires_at: MonotonicTime,
 }
 
@@ -104,6 +105,9 @@ pub type Endpoint {
   // A session that's overdue has always expired, and a connection that's silent has been dropped.
   claim if @end is none { @now - @heard_at < @options.expire_after }
   claim if @link is not :down(_) { @now - @quiet_since < @options.drop_after }
+
+  // A client's time hasn't started until it has a session or a message.
+  claim if @session is none and @outbox.accepted == 0 { @heard_at >= @now }
 
   // What's heard on a connection is heard by its session too.
   claim @quiet_since <= @now
@@ -205,7 +209,9 @@ pub fn Endpoint.advance(edit self, now: MonotonicTime) {
 // A client with no session and no messages has nothing that could expire.
 fn Endpoint.is_unused(self) -> Bool { @session is none and @outbox.accepted == 0 }
 
-pub fn Endpoint.expires_at(self) -> MonotonicTime { @heard_at + @options.expire_after }
+pub fn Endpoint.expires_at(self) -> MonotonicTime {
+  if @is_unused() { MonotonicTime.distant_future() } else { @heard_at + @options.expire_after }
+}
 
 fn Endpoint.hear(edit self) {
   @heard_at = @now
@@ -593,7 +599,8 @@ pub fn Endpoint.status(self) -> Status {
     and result.handled == @handled
     and result.held_messages == held.size
     and result.held_bytes == held.sum(message => message.size)
-    and result.expires_at == @heard_at + @options.expire_after
+
+  claim if @is_in_use() { result.expires_at == @heard_at + @options.expire_after }
 
   // If nothing more is heard, the session expires at the time that's shown, and not before.
   claim every time: MonotonicTime {
