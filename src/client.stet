@@ -137,7 +137,11 @@ pub fn Client.take_ending(edit self, now: MonotonicTime) -> Ending? {
 pub fn Client.session(self) -> SessionId? { @endpoint.session }
 
 // How things stood at the latest time that the Client was given.
-pub fn Client.status(self) -> Status { @endpoint.status() }
+pub fn Client.status(self) -> Status {
+  claim result == @endpoint.status()
+
+  @endpoint.status()
+}
 
 internal spec fn Client.end(self) -> Endpoint { @endpoint }
 

@@ -650,6 +650,8 @@ pub spec fn Endpoint.is_fresh(self, options: Options, now: MonotonicTime) -> Boo
     and @handled == 0
     and @now == now
     and @heard_at == now
+    and @quiet_since == now
+    and not @has_pinged
 }
 
 pub spec fn Endpoint.is_in_use(self) -> Bool { @session is not none or @outbox.log.size > 0 }

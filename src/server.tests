@@ -51,6 +51,16 @@ test "a connection that resumed can be lost too" {
   expect server.accept(:resume(ann, 3, 0), spare, at(1s)).displaced is none
 }
 
+test "a new session's client that says nothing is pinged halfway, and then dropped" {
+  var server = Server()
+  connection = server.accept(:open, ann, at(1m)).connection
+  expect server.next_output(connection, at(1m)) == :write(:welcome(ann, 0))
+  expect server.next_output(connection, at(1m)) == :wait_until(at(1m + 15s))
+  expect server.next_output(connection, at(1m + 15s)) == :write(:ping(0))
+  expect server.next_output(connection, at(1m + 15s)) == :wait_until(at(1m + 30s))
+  expect server.next_output(connection, at(1m + 30s)) == :hang_up(:silent)
+}
+
 test "a refusal gives the reason, and the count that settles the client's messages" {
   var server = Server()
   _ = server.receive(server.start_talking(ann), :ack(1), at(0s))
