@@ -12,6 +12,13 @@ pub type Client { endpoint: Endpoint }
   // A displaced connection never becomes the latest again, even in a later session.
   claim every pub method { @endpoint.attempt >= old @endpoint.attempt }
 
+  // No message crosses before the first welcome, so losing that welcome can't repeat or skip one.
+  claim if @endpoint.session is none {
+    @endpoint.link is not :up | :welcoming(_)
+      and @endpoint.outbox.written == 0
+      and @endpoint.handled == 0
+  }
+
   // A session is only given up by handing it back.
   claim every pub method except [take_ending] { @endpoint.continues(old @endpoint) }
 
