@@ -30,11 +30,7 @@ pub Refusal is Shown {
   fn text(self) -> Text { @reason.explanation }
 }
 
-pub fn Refusal.farewell(self) -> Frame {
-  claim result == :end(@reason, @handled)
-
-  :end(@reason, @handled)
-}
+pub fn Refusal.farewell(self) -> Frame { :end(@reason, @handled) }
 
 // Each session gets these options, and so a budget of its own.
 pub fn Server.new(options: Options = Options {}) -> Server {
