@@ -8,6 +8,17 @@
   that must save a message first does so before it next writes to the connection.
 - **Does a session outlive its process?** We took it that only connections break. Sessions are in
   memory, so a restarted server says that it doesn't know the session.
+- **Should a session that makes no progress expire?** Only silence expires one. So a message that
+  always takes longer than `drop_after` to cross is replayed for ever, and never handed back. With
+  the defaults, that's 1 MiB at under 35 KB/s. A message that the transport silently loses also waits,
+  until the next message or connection. A time limit on the oldest unconfirmed message would end
+  both, but also the sessions of peers that are only slow.
+- **Should the server make ids itself?** It trusts `fresh_id`. If a caller reuses the id of a
+  forgotten session, that session's client and connections can get into the new one. Random ids rule
+  that out. To rule it out for any caller, the Server would need randomness, or to change their ids.
+- **Should a client give up when it's `superseded`?** Its own greeting may just have arrived twice, so
+  it can try again. If someone else has taken the session with its id, it may be refused until it
+  expires, and its ending then says `expired`.
 
 ## Rules that must always hold
 1. Within a session, I get each message once, and in the order in which it was sent.
@@ -33,7 +44,10 @@
   `:unexpected_frame`, and can resume on another.
 - `send_evicting` never evicts a message that the peer certainly lacks, so it can still be `:full`.
 - `close` doesn't wait for confirmations. To finish cleanly, wait until `status().held_messages` is 0.
-  With no connection, the peer isn't told, and its end expires.
+  With no connection, the peer isn't told, and its end expires. The same goes for a client that has
+  yet to write its greeting, or that calls `connect` or `take_ending` before it writes its farewell.
+- `accept` names a `displaced` connection only if it succeeds, and that one still looked alive.
+  Otherwise the old connection learns from its own `next_output`.
 - A client's time to expire starts with its first message or its first welcome. Until then,
   `status().expires_at` is the distant future. After `take_ending`, it starts a new session, with the
   same options.

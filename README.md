@@ -5,7 +5,8 @@ displace the old one, and replay only the difference. If that can't be done, you
 you get back every message whose fate is unknown.
 
 The package does no input or output and reads no clock. You carry its frames over anything that
-keeps them whole and in order, such as a WebSocket, or TCP with a length before each frame.
+keeps them whole and in order, and loses none until it breaks, such as a WebSocket, or TCP with a
+length before each frame.
 
 Add it with `stet add DIR local/resumable`, where DIR is this folder.
 
@@ -57,7 +58,8 @@ is `Clock.monotonic()`.
 
 `next_output` returns one of three things:
 - `:write(frame)`: write `frame.encode()`, and ask again. The other end reads it with
-  `Frame.decode`. Frames come one at a time, so a replay goes no faster than your socket.
+  `Frame.decode`, and disconnects if that returns none. Frames come one at a time, so a replay goes
+  no faster than your socket.
 - `:wait_until(time)`: ask again then, or after the next call about this session.
 - `:hang_up(why)`: close the socket. A client calls `take_ending`, and connects again.
 
@@ -70,10 +72,10 @@ is `Clock.monotonic()`.
 An `Ending` has the `reason`, and the `unconfirmed` messages in order. One that `was_written` may or
 may not have been handled, so sending it in a new session may repeat it. The others never left.
 
-Left to you: when to reconnect, encryption, and limits on a frame's size and on who may open
-sessions. **Whoever knows a session's id can resume it,** so make ids as the example does, and keep
-them out of logs. To tie a session to a user, check the id in a `:resume` frame before `accept`.
-Tasks that share a Client or a Server do so through a port, as in tests/races.tests.
+Left to you: when to reconnect, encryption, and limits on a write's time, on a frame's size and on
+who may open sessions. **Whoever knows a session's id can resume it,** so make ids as the example
+does, and keep them out of logs. To tie a session to a user, check the id in a `:resume` frame before
+`accept`. Tasks that share a Client or a Server do so through a port, as in tests/races.tests.
 
 ## What's proved
 Of the calls that you make, on a `Client` and on each session of a `Server`:
@@ -93,7 +95,9 @@ Of the calls that you make, on a `Client` and on each session of a `Server`:
   connection has yet to write, evicting no more than it must.
 - **Expiry.** Each call that takes `now` expires its session exactly when the peer has been silent
   for `expire_after`, before it does anything else. A client's time starts with its first message or
-  welcome. A session that has ended stays ended, and takes, writes and delivers no more messages.
+  welcome, and only a connection on which it's welcomed puts that off. Until the session ends,
+  `status().expires_at` is that time. A session that has ended stays ended, and takes, writes and
+  delivers no more messages.
 - **Keeping alive.** A connection is dropped as silent exactly at `drop_after`. One with no message
   to write pings halfway, and answers a ping or a delivery. `:wait_until` never sleeps past those
   times or the expiry.
@@ -108,9 +112,13 @@ reordered, and whatever the Server's other sessions do (src/conversation.stet):
   No message counts as confirmed before it's delivered.
 - **Delivered or handed back.** Once a sender has its ending, each of its messages is one or the
   other, or both. One that's marked as not written is never delivered.
+- **No false endings.** An end is only told that the session is over if it is at the other end, and
+  for the reason given, unless that end has since handed the session back.
 - **One good connection is enough.** If the client has been welcomed, neither end has ended or
   expired, and no undelivered message was evicted, then resuming succeeds and delivers every message,
-  writing just those that were missed (src/catching_up.stet).
+  writing just those that were missed (src/catching_up.stet). If the client has yet to be welcomed,
+  and hasn't ended or expired, then opening succeeds, with its messages still queued
+  (src/opening.stet).
 
 ### Where the proofs stop
 - Those about both ends suppose that each reads only frames that the other wrote for this session,
@@ -121,13 +129,13 @@ reordered, and whatever the Server's other sessions do (src/conversation.stet):
   checks of its own state, and if a count passes 2^56.
 
 ## What's only tested
-- That a session opens, and that messages get through when the two directions interleave and time
-  passes. tests/network.tests runs both ends over connections that stall, break and overtake, with
-  lost welcomes and a client's second session.
+- That messages get through on a session's first connection, and when the two directions interleave
+  and time passes. tests/network.tests runs both ends over connections that stall, break and
+  overtake, with lost welcomes and a client's second session.
 - That pings keep an idle session up between ends with different timeouts.
 - Tasks that race to resume one session, in tests/races.tests.
 - The bytes of each kind of frame, the default `Options`, the texts of errors, `session_count`, and
-  that a Client's `status` and `session` report its own end.
+  that a refusal's `farewell()` counts all that the server handled.
 - Size, in test/large.stet. On one core, 2 to 3 million messages of 100 bytes a second go through
   both ends, and `take_endings` looks through 200,000 sessions in 3 to 7 ms.
 

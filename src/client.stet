@@ -110,8 +110,8 @@ pub fn Client.disconnect(edit self, connection: ClientConnection) {
   @endpoint.disconnect(connection.attempt)
 }
 
-// Ends the session without waiting for messages to be confirmed. The connection's next output tells
-// the server, so write that before you call `take_ending`.
+// Ends the session without waiting for messages to be confirmed. If the connection's greeting has
+// been written, its next output tells the server, so write that before you call `take_ending`.
 pub fn Client.close(edit self, now: MonotonicTime) {
   claim identical(@endpoint, expected.close(old @endpoint, now))
 
