@@ -19,9 +19,13 @@ pub fn Conversation.catch_up(edit self, now: MonotonicTime) {
   @take_welcome(near, now)
 
   for done in 0..@up.sent.size - @up.delivered.size {
-    // Each frame delivers one message, and the other direction waits.
+    // Each frame delivers one message.
     invariant @up.has_moved(old @up, frames: 1 + done, delivered: done)
+
+    // The other direction waits.
     invariant @down.has_moved(old @down, frames: 1, delivered: 0)
+
+    // The two ends stay connected and in step.
     invariant @is_client_ready(near, now) and @is_server_ready(far, now)
 
     @carry_up(near, far, now)
