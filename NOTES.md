@@ -1,24 +1,9 @@
 # Notes
 
 ## Open questions about the spec
-- **What gives when the budget is full?** The spec doesn't say. `send` refuses the new message, so
-  that nothing is lost by default. A sender that would rather keep going calls `send_evicting`,
-  which hands back the oldest messages, at the risk of a refused resumption.
-- **When has a side "handled" a message?** We count it once `receive` has returned it. A program
-  that must save a message first does so before it next writes to the connection.
-- **Does a session outlive its process?** We took it that only connections break. Sessions are in
-  memory, so a restarted server says that it doesn't know the session.
 - **Should a session that makes no progress expire?** Only silence expires one. So a message that
   always takes longer than `drop_after` to cross is replayed for ever, and never handed back. With
-  the defaults, that's 1 MiB at under 35 KB/s. A message that the transport silently loses also waits,
-  until the next message or connection. A time limit on the oldest unconfirmed message would end
-  both, but also the sessions of peers that are only slow.
-- **Should the server make ids itself?** It trusts `fresh_id`. If a caller reuses the id of a
-  forgotten session, that session's client and connections can get into the new one. Random ids rule
-  that out. To rule it out for any caller, the Server would need randomness, or to change their ids.
-- **Should a client give up when it's `superseded`?** Its own greeting may just have arrived twice, so
-  it can try again. If someone else has taken the session with its id, it may be refused until it
-  expires, and its ending then says `expired`.
+  the defaults, that's 1 MiB at under 35 KB/s.
 
 ## Rules that must always hold
 1. Within a session, I get each message once, and in the order in which it was sent.
@@ -36,12 +21,17 @@
 ## Other rules that a user would notice
 - Messages are numbered from 1 in each direction, and `send` returns the number. The peer has handled
   those up to `status().confirmed`.
+- A message is handled once `receive` has returned it. A program that must save a message first does
+  so before it next writes to the connection.
+- Sessions are in memory only, so a restarted server says that it doesn't know the session.
+- If a transport silently loses a last message, that waits until the next message or connection.
 - A client's old connection is displaced as soon as it calls `connect`, even if the new one fails.
 - A frame that's out of place, or a gap in the numbers, costs the connection but not the session. A
   repeated message or an old ack is ignored. An ack, a ping or a message that counts one never
   written ends the session. A farewell that does so confirms nothing.
 - A refusal for `superseded` or `bad_greeting` costs only that connection. The client hangs up with
-  `:unexpected_frame`, and can resume on another.
+  `:unexpected_frame`, and can resume on another. If someone else has taken the session with its id,
+  it may be refused until it expires, and its ending then says `expired`.
 - `send_evicting` never evicts a message that the peer certainly lacks, so it can still be `:full`.
 - `close` doesn't wait for confirmations. To finish cleanly, wait until `status().held_messages` is 0.
   With no connection, the peer isn't told, and its end expires. The same goes for a client that has

@@ -73,9 +73,10 @@ An `Ending` has the `reason`, and the `unconfirmed` messages in order. One that 
 may not have been handled, so sending it in a new session may repeat it. The others never left.
 
 Left to you: when to reconnect, encryption, and limits on a write's time, on a frame's size and on
-who may open sessions. **Whoever knows a session's id can resume it,** so make ids as the example
-does, and keep them out of logs. To tie a session to a user, check the id in a `:resume` frame before
-`accept`. Tasks that share a Client or a Server do so through a port, as in tests/races.tests.
+who may open sessions. **Whoever knows a session's id can resume it,** so make ids at random, as
+the example does, and keep them out of logs. To tie a session to a user, check the id in a `:resume`
+frame before `accept`. Tasks that share a Client or a Server do so through a port, as in
+tests/races.tests.
 
 ## What's proved
 Of the calls that you make, on a `Client` and on each session of a `Server`:
