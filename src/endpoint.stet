@@ -5,6 +5,7 @@
 
 import ./frames { Frame, Reason, SessionId }
 import ./outbox { Budget, Count, Message, Mismatch, Outbox, Unconfirmed }
+import ./runs { Resumption, has_stalled }
 
 // The two ends needn't agree on any of these.
 pub data Options {
@@ -94,6 +95,9 @@ pub type Endpoint {
   // The same for the latest connection alone.
   quiet_since: MonotonicTime,
   has_pinged: Bool = false,
+
+  // Every resumption at which the peer lacked a message that had been written, oldest first.
+  pub readonly behind: ProofOnly<List<Resumption>> = proof_only([]),
 }
   // A session that has ended can only say goodbye, and stays ended.
   claim if @end is none { @link is not :leaving(_) } else { @link is :down(_) | :leaving(_) }
@@ -120,6 +124,14 @@ pub type Endpoint {
     }
   }
 
+  // A session stalls exactly when resuming has found the same message missing for long enough.
+  claim every pub method {
+    if old @end is none {
+      @has_ended_here(:stalled)
+        == (@behind.size > old @behind.size and has_stalled(@behind, @options.expire_after))
+    }
+  }
+
   // A displaced connection never becomes the latest again.
   claim every pub method { @attempt >= old @attempt }
 
@@ -131,6 +143,7 @@ pub type Endpoint {
   claim every pub method except [advance] { @now == old @now }
   claim every pub method except [advance, close, receive, resume] { @end == old @end }
   claim every pub method except [dial, resume] { @attempt == old @attempt }
+  claim every pub method except [receive, resume] { @behind == old @behind }
   claim every pub method except [receive] { @session == old @session }
   claim every pub method except [receive] { @handled == old @handled }
   claim every pub method except [advance, receive, resume] { @heard_at == old @heard_at }
@@ -238,6 +251,14 @@ pub fn Endpoint.resume(edit self, session: SessionId, attempt: Count, handled: C
     @attempt == attempt and @took_count(old @outbox, handled) and succeeds == (@end is none)
   }
 
+  // Only a greeting that's neither too late nor refused for its count can be part of a run.
+  claim @behind
+    == if old @end is none and attempt > old @attempt {
+      (old self).behind_after(handled, @now)
+    } else {
+      old @behind
+    }
+
   claim if succeeds {
     @link == :welcoming(session) and @quiet_since == @now and not @has_pinged
   }
@@ -261,6 +282,10 @@ pub fn Endpoint.resume(edit self, session: SessionId, attempt: Count, handled: C
   @outbox.rewind(handled) catch mismatch {
     @stop(reason_for(mismatch), is_from_peer: false)
     fail reason_for(mismatch)
+  }
+
+  if handled < @outbox.written {
+    @behind = proof_only(@behind + [Resumption { count: handled, at: @now }])
   }
 
   @hear()
@@ -345,6 +370,10 @@ pub fn Endpoint.receive(edit self, attempt: Count, take frame: Frame) -> Message
     @session == old @session and @outbox.cursor == max(old @outbox.cursor, @outbox.confirmed)
   }
 
+  // No frame but the client's own welcome is part of a run, or restarts one.
+  claim @behind
+    == if is_heard and is_welcome { (old self).behind_after(claimed, @now) } else { old @behind }
+
   // A message, an ack and a ping all confirm what they count, or end the session if it's too much.
   claim if is_heard and is_traffic {
     if claimed > old @outbox.written {
@@ -424,7 +453,10 @@ fn Endpoint.take_welcome(edit self, session: SessionId, handled: Count) {
   @hear()
   @session = session
   @link = :up
-  @outbox.rewind(handled) catch mismatch { @leave(reason_for(mismatch)) }
+  @outbox.rewind(handled) catch mismatch { return @leave(reason_for(mismatch)) }
+  if handled < @outbox.written {
+    @behind = proof_only(@behind + [Resumption { count: handled, at: @now }])
+  }
 }
 
 fn Endpoint.take_ack(edit self, handled: Count) {
@@ -652,6 +684,7 @@ pub spec fn Endpoint.is_fresh(self, options: Options, now: MonotonicTime) -> Boo
     and @heard_at == now
     and @quiet_since == now
     and not @has_pinged
+    and @behind.size == 0
 }
 
 pub spec fn Endpoint.is_in_use(self) -> Bool { @session is not none or @outbox.log.size > 0 }
@@ -694,6 +727,16 @@ spec fn Endpoint.greeting(self) -> Frame {
 // Whether it was this end that ended the session, and not a frame from the peer that said so.
 pub spec fn Endpoint.has_ended_here(self, reason: Reason) -> Bool {
   @end == End { reason, is_from_peer: false }
+}
+
+// The resumptions that are behind, once the peer has resumed with `count` at `now`. One whose count
+// is refused isn't among them.
+spec fn Endpoint.behind_after(self, count: Int, now: MonotonicTime) -> [Resumption] {
+  if @outbox.released <= count < @outbox.written {
+    @behind + [Resumption { count, at: now }]
+  } else {
+    @behind
+  }
 }
 
 // What has to follow when the peer resumes with `count`, if the outbox was `before`. Either the

@@ -16,6 +16,7 @@ pub table Reason     | explanation: Str {
   message_never_sent | "one end claims a message that the other never sent"
   superseded         | "a newer connection has taken over the session"
   bad_greeting       | "the connection didn't begin by opening or resuming a session"
+  stalled            | "a message isn't getting through, however often it's replayed"
 }
 
 pub Reason is Shown {
@@ -26,6 +27,7 @@ pub Reason is Shown {
 pub fn Reason.ends_session(self) -> Bool {
   match self {
     :closed | :expired | :unknown_session | :message_not_held | :message_never_sent => true
+    :stalled => true
     :superseded | :bad_greeting => false
   }
 }

@@ -21,3 +21,17 @@ test hex {
   :ping(4)               => "c1d4e604"
   :end(:expired, 4)      => "c2241fc0bc8504"
 }
+
+fn farewell_hex(reason: Reason) -> Text { hex(:end(reason, 4)) }
+
+test farewell_hex {
+  :closed             => "c2241fc02bbb04"
+  :unknown_session    => "c2241fc0f18a04"
+  :message_not_held   => "c2241fc091c904"
+  :message_never_sent => "c2241fc01a2c04"
+  :superseded         => "c2241fc0c80b04"
+  :bad_greeting       => "c2241fc0cfb904"
+  :stalled            => "c2241fc0b33e04"
+}
+
+expect Reason.stalled.text() == "a message isn't getting through, however often it's replayed"

@@ -250,7 +250,7 @@ test "whatever happens, each message is delivered or handed back" (seed: u64) {
       :expired | :unknown_session => true
       :closed => world.was_closed
       :message_not_held => streams.any(stream => stream.has_lost_one())
-      :message_never_sent | :superseded | :bad_greeting => false
+      :message_never_sent | :superseded | :bad_greeting | :stalled => false
     }
   }
 }
