@@ -1,9 +1,7 @@
 # Notes
 
 ## Open questions about the spec
-- **Should a session that makes no progress expire?** Only silence expires one. So a message that
-  always takes longer than `drop_after` to cross is replayed for ever, and never handed back. With
-  the defaults, that's 1 MiB at under 35 KB/s.
+None.
 
 ## Rules that must always hold
 1. Within a session, I get each message once, and in the order in which it was sent.
@@ -17,6 +15,10 @@
 7. A session expires when the peer has been silent for the time that I set, and not before. Once it
    has ended, it stays ended.
 8. My peer never tells me that a session is over while it's still going at that end.
+9. If resuming keeps finding the same message missing, I'm told, and get back every message that
+   wasn't confirmed.
+10. A session never stalls before both the fifth resumption of a run and `expire_after` from its
+    first, so a patch of bad signal doesn't cost me my place.
 
 ## Other rules that a user would notice
 - Messages are numbered from 1 in each direction, and `send` returns the number. The peer has handled
@@ -32,6 +34,12 @@
 - A refusal for `superseded` or `bad_greeting` costs only that connection. The client hangs up with
   `:unexpected_frame`, and can resume on another. If someone else has taken the session with its id,
   it may be refused until it expires, and its ending then says `expired`.
+- Expiry, `superseded`, `message_not_held` and `message_never_sent` come before `stalled`. A greeting
+  or a welcome that's refused or ignored is no part of a run. A client's next session has no run.
+- A stall is judged before the replay, so it ends the session even if that connection would have
+  carried the message, or if the connections in the run broke before they replayed it.
+- A peer whose release is older than `stalled` can't decode that farewell, so it disconnects. Its end
+  then expires, or hears `unknown_session`.
 - `send_evicting` never evicts a message that the peer certainly lacks, so it can still be `:full`.
 - `close` doesn't wait for confirmations. To finish cleanly, wait until `status().held_messages` is 0.
   With no connection, the peer isn't told, and its end expires. The same goes for a client that has

@@ -78,11 +78,27 @@ the example does, and keep them out of logs. To tie a session to a user, check t
 frame before `accept`. Tasks that share a Client or a Server do so through a port, as in
 tests/races.tests.
 
+### A message that can't get across
+A message that can't cross within `drop_after` is handed back, and has to be sent in smaller pieces.
+With the defaults, that's 1 MiB at under 35 KB/s. The same goes for one so large that something on
+the way closes any connection that carries it.
+
+Each end judges its own messages: the server at `accept`, and the client at its welcome. A
+resumption is *behind* if the peer lacks a message that this end has written, and not just queued.
+Those that are behind with the same count make a *run*, and only a higher count starts a new one.
+The session ends as `stalled` at a resumption that's both the fifth or later of its run, and this
+end's `expire_after` or more after the run's first. The peer is told, and both ends hand back their
+unconfirmed messages. Time alone never stalls a session, so a slow peer on a connection that stays up
+is left alone.
+
 ## What's proved
 Of the calls that you make, on a `Client` and on each session of a `Server`:
 - **Resuming.** A count on a new connection ends the session, with the right reason, exactly when it
-  needs a message that isn't held or claims one that was never written. Otherwise writing goes on
-  from the first message that was missed.
+  needs a message that isn't held, claims one that was never written, or stalls. Otherwise writing
+  goes on from the first message that was missed.
+- **Stalling.** An end stalls its session exactly at a resumption that's the fifth or later of its
+  run, and `expire_after` or more after the first. No other call or frame adds to a run or restarts
+  it, and a new session has none.
 - **Confirming.** The count in a message, an ack or a ping confirms just that many, or ends the
   session if they weren't all written.
 - **Displacing.** An older connection delivers nothing and writes nothing. Its frames, its late
@@ -116,10 +132,10 @@ reordered, and whatever the Server's other sessions do (src/conversation.stet):
 - **No false endings.** An end is only told that the session is over if it is at the other end, and
   for the reason given, unless that end has since handed the session back.
 - **One good connection is enough.** If the client has been welcomed, neither end has ended or
-  expired, and no undelivered message was evicted, then resuming succeeds and delivers every message,
-  writing just those that were missed (src/catching_up.stet). If the client has yet to be welcomed,
-  and hasn't ended or expired, then opening succeeds, with its messages still queued
-  (src/opening.stet).
+  expired, no undelivered message was evicted, and neither end stalls at this resumption, then it
+  succeeds and delivers every message, writing just those that were missed (src/catching_up.stet).
+  If the client has yet to be welcomed, and hasn't ended or expired, then opening succeeds, with its
+  messages still queued (src/opening.stet).
 
 ### Where the proofs stop
 - Those about both ends suppose that each reads only frames that the other wrote for this session,

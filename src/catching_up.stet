@@ -1,5 +1,6 @@
 // A Client and a Server that did nothing would meet a Conversation's claims. This proves that,
-// whatever has happened so far, one good connection gets every message through.
+// whatever has happened so far, one good connection gets every message through, unless its
+// resumption is the one that stalls.
 
 part of conversation
 
@@ -50,6 +51,11 @@ fn Conversation.greet(edit self, now: MonotonicTime) -> ClientConnection {
 
   near = @client_connects(now)
   @client_writes(near, now)
+
+  // Greeting changes nothing that a stall depends on, but for letting the time pass.
+  spec before = (old @client).end()
+  prove @client.end().runs.behind == before.runs.behind
+    and @client.end().now == max(before.now, now)
   near
 }
 
@@ -67,6 +73,7 @@ fn Conversation.welcome(edit self, now: MonotonicTime) -> ServerConnection? {
 
 fn Conversation.take_welcome(edit self, near: ClientConnection, now: MonotonicTime) {
   proved require @awaits_welcome(near, now) and @has_welcome() and @up.has_lost_none()
+  proved require not @client.end().stalls_at(@up.delivered.size, now)
 
   claim @is_client_ready(near, now)
   claim identical(@server, old @server) and identical(@up, old @up)
@@ -107,8 +114,8 @@ fn Conversation.carry_down(
   @client_reads(near, @down.frames.size - 1, now)
 }
 
-// Whether the client was welcomed, neither end has ended or is overdue, and every message that was
-// evicted had been delivered.
+// Whether the client was welcomed, neither end has ended or is overdue, every message that was
+// evicted had been delivered, and neither end stalls at this resumption.
 spec fn Conversation.can_resume(self, now: MonotonicTime) -> Bool {
   not @up.is_over
     and @client.end().session == @session
@@ -117,6 +124,8 @@ spec fn Conversation.can_resume(self, now: MonotonicTime) -> Bool {
     and not expected.is_over(end, now)
     and @up.has_lost_none()
     and @down.has_lost_none()
+    and not @client.end().stalls_at(@up.delivered.size, now)
+    and not end.stalls_at(@down.delivered.size, now)
 }
 
 spec fn Stream.has_lost_none(self) -> Bool {

@@ -5,7 +5,7 @@
 
 import ./frames { Frame, Reason, SessionId }
 import ./outbox { Budget, Count, Message, Mismatch, Outbox, Unconfirmed }
-import ./runs { Resumption, has_stalled }
+import ./runs { Resumption, Runs, has_stalled }
 
 // The two ends needn't agree on any of these.
 pub data Options {
@@ -96,8 +96,7 @@ pub type Endpoint {
   quiet_since: MonotonicTime,
   has_pinged: Bool = false,
 
-  // Every resumption at which the peer lacked a message that had been written, oldest first.
-  pub readonly behind: ProofOnly<List<Resumption>> = proof_only([]),
+  pub readonly runs: Runs = Runs(),
 }
   // A session that has ended can only say goodbye, and stays ended.
   claim if @end is none { @link is not :leaving(_) } else { @link is :down(_) | :leaving(_) }
@@ -128,9 +127,13 @@ pub type Endpoint {
   claim every pub method {
     if old @end is none {
       @has_ended_here(:stalled)
-        == (@behind.size > old @behind.size and has_stalled(@behind, @options.expire_after))
+        == (@runs.behind.size > old @runs.behind.size
+          and has_stalled(@runs.behind, @options.expire_after))
     }
   }
+
+  // A run's count has been confirmed, so a resumption with a lower one is refused.
+  claim if @runs.latest is some(run) { run.count <= @outbox.confirmed }
 
   // A displaced connection never becomes the latest again.
   claim every pub method { @attempt >= old @attempt }
@@ -143,7 +146,7 @@ pub type Endpoint {
   claim every pub method except [advance] { @now == old @now }
   claim every pub method except [advance, close, receive, resume] { @end == old @end }
   claim every pub method except [dial, resume] { @attempt == old @attempt }
-  claim every pub method except [receive, resume] { @behind == old @behind }
+  claim every pub method except [receive, resume] { @runs.behind == old @runs.behind }
   claim every pub method except [receive] { @session == old @session }
   claim every pub method except [receive] { @handled == old @handled }
   claim every pub method except [advance, receive, resume] { @heard_at == old @heard_at }
@@ -252,11 +255,11 @@ pub fn Endpoint.resume(edit self, session: SessionId, attempt: Count, handled: C
   }
 
   // Only a greeting that's neither too late nor refused for its count can be part of a run.
-  claim @behind
+  claim @runs.behind
     == if old @end is none and attempt > old @attempt {
       (old self).behind_after(handled, @now)
     } else {
-      old @behind
+      old @runs.behind
     }
 
   claim if succeeds {
@@ -279,17 +282,21 @@ pub fn Endpoint.resume(edit self, session: SessionId, attempt: Count, handled: C
   // A greeting that was delayed has an old count, which mustn't end a session that has moved on.
   if attempt <= @attempt { fail :superseded }
   @attempt = attempt
-  @outbox.rewind(handled) catch mismatch {
-    @stop(reason_for(mismatch), is_from_peer: false)
-    fail reason_for(mismatch)
-  }
-
-  if handled < @outbox.written {
-    @behind = proof_only(@behind + [Resumption { count: handled, at: @now }])
+  @take_count(handled) catch reason {
+    @stop(reason, is_from_peer: false)
+    fail reason
   }
 
   @hear()
   @link = :welcoming(session)
+}
+
+// Carries on from the count that the peer gave on a new connection, or says why the session can't.
+fn Endpoint.take_count(edit self, handled: Count) fails Reason {
+  @outbox.rewind(handled) catch mismatch { fail reason_for(mismatch) }
+  if handled == @outbox.written { return }
+  stalls = @runs.add(handled, @now, @options.expire_after)
+  if stalls { fail :stalled }
 }
 
 pub fn Endpoint.send(edit self, body: [u8]) -> Count fails SendError {
@@ -371,8 +378,12 @@ pub fn Endpoint.receive(edit self, attempt: Count, take frame: Frame) -> Message
   }
 
   // No frame but the client's own welcome is part of a run, or restarts one.
-  claim @behind
-    == if is_heard and is_welcome { (old self).behind_after(claimed, @now) } else { old @behind }
+  claim @runs.behind
+    == if is_heard and is_welcome {
+      (old self).behind_after(claimed, @now)
+    } else {
+      old @runs.behind
+    }
 
   // A message, an ack and a ping all confirm what they count, or end the session if it's too much.
   claim if is_heard and is_traffic {
@@ -453,10 +464,7 @@ fn Endpoint.take_welcome(edit self, session: SessionId, handled: Count) {
   @hear()
   @session = session
   @link = :up
-  @outbox.rewind(handled) catch mismatch { return @leave(reason_for(mismatch)) }
-  if handled < @outbox.written {
-    @behind = proof_only(@behind + [Resumption { count: handled, at: @now }])
-  }
+  @take_count(handled) catch reason { @leave(reason) }
 }
 
 fn Endpoint.take_ack(edit self, handled: Count) {
@@ -684,7 +692,7 @@ pub spec fn Endpoint.is_fresh(self, options: Options, now: MonotonicTime) -> Boo
     and @heard_at == now
     and @quiet_since == now
     and not @has_pinged
-    and @behind.size == 0
+    and @runs.behind.size == 0
 }
 
 pub spec fn Endpoint.is_in_use(self) -> Bool { @session is not none or @outbox.log.size > 0 }
@@ -733,10 +741,16 @@ pub spec fn Endpoint.has_ended_here(self, reason: Reason) -> Bool {
 // is refused isn't among them.
 spec fn Endpoint.behind_after(self, count: Int, now: MonotonicTime) -> [Resumption] {
   if @outbox.released <= count < @outbox.written {
-    @behind + [Resumption { count, at: now }]
+    @runs.behind + [Resumption { count, at: now }]
   } else {
-    @behind
+    @runs.behind
   }
+}
+
+// Whether the session would stall, if the peer resumed with `count` at `now`.
+pub spec fn Endpoint.stalls_at(self, count: Int, now: MonotonicTime) -> Bool {
+  @outbox.released <= count < @outbox.written
+    and has_stalled(@behind_after(count, max(@now, now)), @options.expire_after)
 }
 
 // What has to follow when the peer resumes with `count`, if the outbox was `before`. Either the
@@ -747,6 +761,8 @@ pub spec fn Endpoint.took_count(self, before: Outbox, count: Int) -> Bool {
     @has_ended_here(:message_not_held) and @outbox.confirmed == before.confirmed
   } else if count > before.written {
     @has_ended_here(:message_never_sent) and @outbox.confirmed == before.confirmed
+  } else if count < before.written and has_stalled(@runs.behind, @options.expire_after) {
+    @has_ended_here(:stalled) and @outbox.confirmed == count
   } else {
     @end is none
       and @outbox.cursor == count
