@@ -17,6 +17,27 @@ type Stream {
   delivered: Size = 0,
   evicted: List<Unconfirmed> = [],
   returned: List<Unconfirmed> = [],
+
+  // The highest number written, and when each count that was short of it came in a resumption.
+  written: Size = 0,
+  runs: Map<Size, List<MonotonicTime>> = Map(),
+  has_stalled: Bool = false,
+}
+
+fn Stream.write(edit self, number: Size) {
+  expect number > @delivered
+  @written = max(@written, number)
+}
+
+// Records a resumption that the sender had no other reason to refuse.
+fn Stream.resume(edit self, count: Size, now: MonotonicTime, did_stall: Bool) {
+  if count < @written {
+    edit times = @runs.get_or_insert(count, [])
+    times.push(now)
+    @has_stalled = times.size >= 5 and now - times[0] >= options.expire_after
+  }
+
+  expect did_stall == @has_stalled
 }
 
 fn Stream.deliver(edit self, body: [u8]) {
@@ -47,11 +68,19 @@ type Wire {
   down: Deque<List<u8>> = Deque(),
 }
 
+fn Wire.cut_if_too_large(edit self, frame: Frame, largest: Size?) {
+  if frame is :message(_, body, _) and largest is some(size) and body.size > size { @is_cut = true }
+}
+
 type World {
   client: Client = Client(options),
   server: Server = Server(options),
   now: MonotonicTime,
   wires: List<Wire> = [],
+
+  // A longer message than this cuts any wire that it's written to.
+  largest: Size? = none,
+  is_server_quiet: Bool = false,
   upward: Stream = Stream {},
 
   // A welcome that's lost leaves the server with a session that the client never hears of.
@@ -79,6 +108,7 @@ fn World.client_sends(edit self, padding: Size, may_evict: Bool) {
 }
 
 fn World.server_sends(edit self, session: SessionId, padding: Size, may_evict: Bool) {
+  if @is_server_quiet { return }
   body = @new_body(padding)
   edit stream = @downward[session]
   if may_evict {
@@ -96,7 +126,8 @@ fn World.client_writes(edit self, index: Size) {
   edit wire = @wires[index]
   :write(frame) = @client.next_output(wire.at_client, @now) else return
   expect index == @wires.size - 1
-  if frame is :message(number, _, _) { expect number > @upward.delivered }
+  if frame is :message(number, _, _) { @upward.write(number) }
+  wire.cut_if_too_large(frame, @largest)
   if not wire.is_cut { wire.up.push_back(frame.encode()) }
 }
 
@@ -105,7 +136,8 @@ fn World.server_writes(edit self, index: Size) {
   connection = wire.at_server else return
   :write(frame) = @server.next_output(connection, @now) else return
   expect index == @newest_wire[connection.session]
-  if frame is :message(number, _, _) { expect number > @downward[connection.session].delivered }
+  if frame is :message(number, _, _) { @downward[connection.session].write(number) }
+  wire.cut_if_too_large(frame, @largest)
   if not wire.is_cut { wire.down.push_back(frame.encode()) }
 }
 
@@ -116,7 +148,14 @@ fn decoded(encoded: [u8]) -> Frame {
 fn World.client_reads(edit self, index: Size) {
   edit wire = @wires[index]
   frame = decoded(wire.down.pop_front() else return)
-  body = @client.receive(wire.at_client, frame, @now) else return
+  was_connecting = @client.status().state is :connecting
+  delivery = @client.receive(wire.at_client, frame, @now)
+  state = @client.status().state
+  if frame is :welcome(_, count) and was_connecting and state is :connected | :ended(:stalled) {
+    @upward.resume(count, @now, did_stall: state is :ended(_))
+  }
+
+  body = delivery else return
   expect index == @wires.size - 1
   @downward[@client.session() else panic("a message comes after a welcome")].deliver(body)
 }
@@ -133,8 +172,10 @@ fn World.server_reads(edit self, index: Size) {
 fn World.greet(edit self, index: Size, greeting: Frame) {
   edit wire = @wires[index]
   wire.is_greeted = true
+  was_going = greeting is :resume(id, _, _) and @server.status(id)?.state is not some(:ended(_))
   accepted = @server.accept(greeting, SessionId { high: 0, low: u64(index) }, @now) catch refusal {
     if not wire.is_cut { wire.down.push_back(refusal.farewell().encode()) }
+    if was_going and refusal.reason is :stalled { @server_resumed(greeting, did_stall: true) }
     return
   }
 
@@ -143,10 +184,16 @@ fn World.greet(edit self, index: Size, greeting: Frame) {
     @downward[session] = Stream {}
   } else {
     expect index > @newest_wire[session]
+    @server_resumed(greeting, did_stall: false)
   }
 
   @newest_wire[session] = index
-  wire.at_server = accepted.connection
+  @wires[index].at_server = accepted.connection
+}
+
+fn World.server_resumed(edit self, greeting: Frame, did_stall: Bool) {
+  :resume(session, _, count) = greeting else panic("only this greeting resumes a session")
+  @downward[session].resume(count, @now, did_stall)
 }
 
 fn World.sweep(edit self) {
@@ -227,6 +274,28 @@ fn World.expect_all_delivered(self) {
   expect @client.status().held_messages == 0
 }
 
+fn World.expect_delivered_or_handed_back(edit self) {
+  if @client.status().state is not :ended(_) { @expect_all_delivered() }
+
+  @now += 40s
+  @sweep()
+  ending = @client.take_ending(@now) else panic("the session has expired by now")
+  @upward.returned = ending.unconfirmed
+  expect @server.session_count() == 0
+
+  streams = [@upward] + @downward.values()
+  for stream in streams { stream.expect_nothing_vanished() }
+  for reason in @reasons + [ending.reason] {
+    expect match reason {
+      :expired | :unknown_session => true
+      :closed => @was_closed
+      :message_not_held => streams.any(stream => stream.has_lost_one())
+      :stalled => streams.any(stream => stream.has_stalled)
+      :message_never_sent | :superseded | :bad_greeting => false
+    }
+  }
+}
+
 test "while nothing expires or is evicted, every message gets through" (seed: u64) {
   world = run(seed, is_gentle: true)
   expect world.client.status().state == :connected
@@ -235,24 +304,37 @@ test "while nothing expires or is evicted, every message gets through" (seed: u6
 
 test "whatever happens, each message is delivered or handed back" (seed: u64) {
   var world = run(seed, is_gentle: false)
-  if world.client.status().state is not :ended(_) { world.expect_all_delivered() }
+  world.expect_delivered_or_handed_back()
+}
 
-  world.now += 40s
-  world.sweep()
-  ending = world.client.take_ending(world.now) else panic("the session has expired by now")
-  world.upward.returned = ending.unconfirmed
-  expect world.server.session_count() == 0
+// Runs a network that can't carry the longest messages, and then keeps resuming over it.
+fn run_narrow(seed: u64) -> World {
+  var rng = random.new(seed), world = World { now: Clock.monotonic(), largest: 6 }
 
-  streams = [world.upward] + world.downward.values()
-  for stream in streams { stream.expect_nothing_vanished() }
-  for reason in world.reasons + [ending.reason] {
-    expect match reason {
-      :expired | :unknown_session => true
-      :closed => world.was_closed
-      :message_not_held => streams.any(stream => stream.has_lost_one())
-      :message_never_sent | :superseded | :bad_greeting | :stalled => false
-    }
+  // A cut wire loses messages both ways and the server judges first, so let it be quiet at times.
+  world.is_server_quiet = rng.below(2) == 0
+  world.connect()
+  for _ in 0..300 { world.take_step(edit rng, is_gentle: true) }
+
+  // Even with the shortest gaps, that's time to reach the long message, and for a run to stall.
+  for _ in 0..50 {
+    world.now += (1 + rng.below(30)) * 1s
+    world.connect()
+    world.exchange(world.wires.size - 1, 12)
   }
+
+  world
+}
+
+test "a message that no wire can carry never leaves a session stuck" (seed: u64) {
+  var world = run_narrow(seed)
+  world.expect_delivered_or_handed_back()
+}
+
+test "the narrow network stalls sessions from each end" {
+  worlds = List.filled_by(30, seed => run_narrow(u64(seed)))
+  expect worlds.any(world => world.upward.has_stalled)
+  expect worlds.any(world => world.downward.values().any(stream => stream.has_stalled))
 }
 
 test "what the server writes to one session never gets into the client's next" (seed: u64) {
