@@ -67,7 +67,7 @@ is `Clock.monotonic()`.
 |-|-|-|
 | `budget` | 10,000 messages and 1 MiB | What each session may hold at this end. When it's full, `send` fails with `:full`. `send_evicting` hands back the oldest written messages to make room, and the session then can't resume if the peer missed one |
 | `drop_after` | 30s | A connection that's silent this long is hung up. The peer is pinged halfway. Allow time for your largest frame to cross |
-| `expire_after` | 5m | A session expires when nothing has come from the peer for this long. It can't be less than `drop_after` |
+| `expire_after` | 5m | A session expires when nothing has come from the peer for this long. It can't be less than `drop_after`. It's also the least time in which a session can stall |
 
 An `Ending` has the `reason`, and the `unconfirmed` messages in order. One that `was_written` may or
 may not have been handled, so sending it in a new session may repeat it. The others never left.
@@ -149,6 +149,8 @@ reordered, and whatever the Server's other sessions do (src/conversation.stet):
 - That messages get through on a session's first connection, and when the two directions interleave
   and time passes. tests/network.tests runs both ends over connections that stall, break and
   overtake, with lost welcomes and a client's second session.
+- That a real message which no connection carries leads to a stall, from either end, and that the
+  peer then learns why. tests/stalls.tests has examples, and tests/network.tests draws others.
 - That pings keep an idle session up between ends with different timeouts.
 - Tasks that race to resume one session, in tests/races.tests.
 - The bytes of each kind of frame, the default `Options`, the texts of errors, `session_count`, and

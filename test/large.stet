@@ -1,4 +1,4 @@
-// Runs a long conversation, a large replay and a crowd of sessions, and prints how long each took.
+// Runs a long conversation, a large replay, a stall and a crowd of sessions, and times each.
 
 import resumable { Budget, Client, ClientConnection, Frame, Options, Server, ServerConnection }
 import resumable { SessionId }
@@ -42,6 +42,23 @@ fn converse(batches: Size, batch_size: Size) {
   if client.status().confirmed != batches * batch_size { panic("a message wasn't confirmed") }
 }
 
+// Resumes every second, and each connection loses a message that fills the whole budget.
+fn stall() {
+  var client = Client(), server = Server(), now = Clock.monotonic(), writes = 0
+  body = "x".repeat(Budget {}.bytes)
+  client.send(body, now)
+  for _ in 0..3600 {
+    link = connect(edit client, edit server, now)
+    if client.next_output(link.at_client, now) is not :write(:message(_, _, _)) { break }
+    writes += 1
+    now += 1s
+  }
+
+  ending = client.take_ending(now) else panic("the session goes on")
+  if ending.reason != :stalled or writes != 301 { panic("it didn't stall on time") }
+  if ending.unconfirmed.first()?.body.size != body.size { panic("the message wasn't handed back") }
+}
+
 fn crowd(sessions: Size) {
   now = Clock.monotonic()
   var server = Server()
@@ -64,5 +81,6 @@ fn timed<E>(title: Str, work: fn() fails E) fails E {
 fn main() {
   timed("2,000,000 messages, resuming every 500", () => converse(2000, 1000))
   timed("1,000,000 messages held at once", () => converse(1, 1_000_000))
+  timed("1 MiB, replayed until it stalls", () => stall())
   timed("200,000 sessions, from opening to expiry", () => crowd(200_000))
 }
