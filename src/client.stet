@@ -4,6 +4,7 @@ import ./endpoint { Ending, Endpoint, Options, Output, SendError, Sent, Status }
 import ./expected
 import ./frames { Frame, SessionId }
 import ./outbox { Count, Message }
+import ./saves { Save }
 
 pub type Client { endpoint: Endpoint }
   // Every session has the options that the user set.
@@ -138,6 +139,16 @@ pub fn Client.take_ending(edit self, now: MonotonicTime) -> Ending? {
   if @endpoint.end is none { return none }
   successor = @endpoint.successor()
   replace(edit @endpoint, successor).into_ending()
+}
+
+// Returns the session as bytes, for you to store. Guard them as you would its id.
+pub fn Client.save(edit self, now: MonotonicTime) -> List<u8> {
+  spec wanted = expected.save(old @endpoint, now)
+
+  claim identical(@endpoint, wanted.0) and Save.decode(result) == Save.client(wanted.1)
+
+  @endpoint.advance(now)
+  Save.client(@endpoint.snapshot()).encode()
 }
 
 // Returns none until the server has welcomed this client.

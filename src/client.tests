@@ -89,12 +89,13 @@ test "whichever call comes first after the deadline finds the session expired" {
   connection = client.connect_and_be_welcomed(at(0s))
   client.send("a", at(0s))
 
-  match each("connect", "send", "send_evicting", "receive", "next_output", "close") {
+  match each("connect", "send", "send_evicting", "receive", "next_output", "save", "close") {
     "connect" => _ = client.connect(at(10s))
     "send" => expect client.send("b", at(10s)) fails :ended(:expired)
     "send_evicting" => expect client.send_evicting("b", at(10s)) fails :ended(:expired)
     "receive" => expect client.receive(connection, :message(1, ['x'], 0), at(10s)) is none
     "next_output" => expect client.next_output(connection, at(10s)) == :hang_up(:session_ended)
+    "save" => _ = client.save(at(10s))
     else => client.close(at(10s))
   }
 
@@ -178,4 +179,15 @@ test "send says whether waiting would help" {
   expect client.send("abcd", at(0s)) fails :too_large
   expect client.send("abc", at(0s)) == 1
   expect client.send("d", at(0s)) fails :full
+}
+
+test "a save leaves out the messages that were confirmed" {
+  var client = Client()
+  connection = client.connect_and_be_welcomed(at(0s))
+  for body in ["first", "second"] { client.send(body, at(0s)) }
+  _ = client.next_output(connection, at(0s))
+  expect client.save(at(0s)).contains("first")
+  _ = client.receive(connection, :ack(1), at(0s))
+  saved = client.save(at(0s))
+  expect not saved.contains("first") and saved.contains("second")
 }

@@ -3,9 +3,11 @@
 // A connection is known by its attempt number. Only the latest one is listened to or written to.
 // Time passes only in `advance`, which callers run before anything else.
 
+part saving
+
 import ./frames { Frame, Reason, SessionId }
-import ./outbox { Budget, Count, Message, Mismatch, Outbox, Unconfirmed }
-import ./runs { Resumption, Runs, has_stalled }
+import ./outbox { Budget, Count, Message, Mismatch, Outbox, OutboxSnapshot, Unconfirmed }
+import ./runs { Resumption, RunSnapshot, Runs, has_stalled }
 
 // The two ends needn't agree on any of these.
 pub data Options {
@@ -113,7 +115,7 @@ pub type Endpoint {
   claim if @session is none and @outbox.accepted == 0 { @heard_at >= @now }
 
   // What's heard on a connection is heard by its session too.
-  claim @quiet_since <= @now
+  claim @quiet_since <= @now and @heard_at <= @now
   claim if @link is :up | :welcoming(_) { @quiet_since <= @heard_at }
 
   // Only a connection that has joined the session can keep it from expiring.

@@ -5,7 +5,7 @@
 // Only claims use these functions. Each returns the end as it has to be afterward. Their own claims
 // say that the time can't be got around.
 
-import ./endpoint { Endpoint, Output, SendError, Sent }
+import ./endpoint { Endpoint, Output, SendError, Sent, Snapshot }
 import ./frames { Frame, Reason, SessionId }
 import ./outbox { Count, Message }
 
@@ -95,6 +95,15 @@ pub fn close(before: Endpoint, now: MonotonicTime) -> Endpoint {
   var end = advance(before, now)
   end.close()
   end
+}
+
+pub fn save(before: Endpoint, now: MonotonicTime) -> (Endpoint, Snapshot) {
+  claim is_on_time(before, result.0, now)
+  claim is_over(before, now) == (result.1.end is not none)
+
+  end = advance(before, now)
+  snapshot = end.snapshot()
+  (end, snapshot)
 }
 
 // Whether the session has ended, or ought to have by `now`.

@@ -40,6 +40,16 @@ pub type Outbox {
   claim @held_bytes == @held.items().sum(message => message.size)
   claim @held.size <= @budget.messages and @held_bytes <= @budget.bytes
 
+// What a save holds of an Outbox.
+pub data OutboxSnapshot {
+  held: List<Message>,
+  accepted: Count,
+  confirmed: Count,
+  released: Count,
+  cursor: Count,
+  written: Count,
+} where confirmed <= released <= cursor <= written <= accepted, held.size == accepted - released
+
 // Whether `back` is exactly the messages that come after the first `from`, up to number `to`.
 pub spec fn Outbox.hands_back(self, back: [Unconfirmed], from: Int, to: Int) -> Bool {
   0 <= from and to <= @log.size and back.size == to - from and every index, message in back {
@@ -145,6 +155,26 @@ fn Outbox.release_oldest(edit self) -> Unconfirmed {
   @held_bytes -= body.size
   @released += 1
   Unconfirmed { number: @released, body, was_written: true }
+}
+
+// A connection that `may_write` can go on to write every message, and no later save would show it.
+pub fn Outbox.snapshot(self, may_write: Bool) -> OutboxSnapshot {
+  claim result.held == @log[@released..] and result.accepted == @log.size
+  claim result.confirmed == @confirmed and result.released == @released
+  claim if may_write {
+    result.cursor == @log.size and result.written == @log.size
+  } else {
+    result.cursor == @cursor and result.written == @written
+  }
+
+  OutboxSnapshot {
+    held: (copy @held).into_list(),
+    accepted: @accepted,
+    confirmed: @confirmed,
+    released: @released,
+    cursor: if may_write { @accepted } else { @cursor },
+    written: if may_write { @accepted } else { @written },
+  }
 }
 
 // Gives up every message that's still held, oldest first.

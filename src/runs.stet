@@ -13,6 +13,9 @@ pub data Resumption { count: Count, at: MonotonicTime }
 // Resumptions with this `count`: how many there have been, and when the first was.
 pub data Run { count: Count, size: Size, began_at: MonotonicTime }
 
+// What a save holds of a Run. Its `age` is the time since its first resumption.
+pub data RunSnapshot { count: Count, size: Size, age: Duration } where size > 0
+
 pub type Runs {
   // Counts never go down, so no earlier run can grow.
   pub readonly latest: Run? = none,
@@ -49,6 +52,11 @@ pub fn Runs.add(edit self, count: Count, now: MonotonicTime, expire_after: Durat
   @latest = run
   @behind = proof_only(@behind + [Resumption { count, at: now }])
   run.size >= stalling_size and now - run.began_at >= expire_after
+}
+
+pub fn Runs.snapshot(self, now: MonotonicTime) -> RunSnapshot? {
+  run = try @latest
+  RunSnapshot { count: run.count, size: run.size, age: now - run.began_at }
 }
 
 // Whether the last of the resumptions that were `behind` is the fifth or later of its run, and came

@@ -4,6 +4,7 @@ import ./endpoint { Ending, Endpoint, Options, Output, SendError, Sent, Status }
 import ./expected
 import ./frames { Frame, Reason, SessionId }
 import ./outbox { Count, Message }
+import ./saves { Save }
 
 pub type Server { options: Options, sessions: Map<SessionId, Endpoint> = Map() }
   // Every session has the options that the user set, and is kept under its own id.
@@ -277,6 +278,23 @@ fn Server.find_finished(edit self, now: MonotonicTime) -> List<SessionId> {
   }
 
   over
+}
+
+// Returns a session as bytes, for you to store, or none if it's unknown. Guard them as you would
+// its id, and delete them once you have its ending.
+pub fn Server.save(edit self, session: SessionId, now: MonotonicTime) -> List<u8>? {
+  claim if (old @sessions).get(session) is some(before) {
+    (end, snapshot) = expected.save(before, now)
+    @has_replaced(old self, session, end)
+      and result is some(saved)
+      and Save.decode(saved) == Save.server(snapshot)
+  } else {
+    result is none and identical(self, old self)
+  }
+
+  edit endpoint = try @sessions.get(session)
+  endpoint.advance(now)
+  Save.server(endpoint.snapshot()).encode()
 }
 
 // How a session stood at the latest time that it was given, or none if it's unknown.

@@ -89,6 +89,7 @@ test "a stranger is refused, and leaves nothing behind" {
 
   expect server.accept(:ack(0), spare, at(0s)) fails Refusal { reason: :bad_greeting, .. }
   expect server.send(ann, "a", at(0s)) fails :ended(:unknown_session)
+  expect server.save(ann, at(0s)) is none
   expect server.session_count() == 0 and server.status(ann) is none
 }
 
@@ -120,11 +121,12 @@ test "whichever call comes first after the deadline finds the session expired" {
   connection = server.start_talking(ann)
   server.send(ann, "c", at(0s))
 
-  match each("send", "send_evicting", "receive", "next_output", "close") {
+  match each("send", "send_evicting", "receive", "next_output", "save", "close") {
     "send" => expect server.send(ann, "d", at(10s)) fails :ended(:expired)
     "send_evicting" => expect server.send_evicting(ann, "d", at(10s)) fails :ended(:expired)
     "receive" => expect server.receive(connection, :message(2, ['y'], 0), at(10s)) is none
     "next_output" => expect server.next_output(connection, at(10s)) == :hang_up(:session_ended)
+    "save" => _ = server.save(ann, at(10s))
     else => server.close(ann, at(10s))
   }
 

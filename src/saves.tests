@@ -1,0 +1,37 @@
+import codec
+import ./endpoint { End }
+import ./frames { SessionId }
+import ./outbox { OutboxSnapshot }
+import ./runs { RunSnapshot }
+
+const example = Snapshot {
+  session: SessionId { high: 1, low: 2 },
+  attempt: 3,
+  handled: 4,
+  outbox: OutboxSnapshot {
+    held: [['a'], ['b'], ['c']],
+    accepted: 9,
+    confirmed: 5,
+    released: 6,
+    cursor: 7,
+    written: 8,
+  },
+  end: End { reason: :closed, is_from_peer: true },
+  run: RunSnapshot { count: 5, size: 2, age: 10s },
+  silence: 1s,
+}
+
+test "a save reads back, but not if it's cut short, added to or altered" (at: u16, flip: u8) {
+  save = each(Save.client(example), Save.server(example))
+  var encoded = save.encode()
+  expect Save.decode(encoded) == save
+  expect Save.decode(encoded[..at % encoded.size]) is none
+  expect Save.decode(encoded + [flip]) is none
+  encoded[at % encoded.size] ^= flip
+  expect (Save.decode(encoded) is none) == (flip != 0)
+}
+
+// A later release has to read what this one stored, so these bytes mustn't change.
+expect codec.hex(Save.client(example).encode())
+  == "c18c1387241fff26385b07648d64a88f189d82fc7dbaa601c02bbb1a40420f0483dd6545e4fcfa"
+    + "1a80969805020362010286ff09802aae570fa0fab239d10809056341614162416306071f02939b"
