@@ -32,6 +32,7 @@ pub ClientConnection is Equal
 pub fn Client.new(options: Options = Options {}) -> Client {
   claim result.endpoint.is_fresh(options, MonotonicTime.distant_past())
   claim result.endpoint.session is none and result.endpoint.link is :down(_)
+  claim result.endpoint.keeping is :not_kept
 
   Client { endpoint: Endpoint(options, MonotonicTime.distant_past()) }
 }
@@ -131,6 +132,7 @@ pub fn Client.take_ending(edit self, now: MonotonicTime) -> Ending? {
       and @endpoint.is_fresh(last.options, last.now)
       and @endpoint.session is none
       and @endpoint.link is :down(_)
+      and (@endpoint.keeping is :not_kept) == (last.keeping is :not_kept)
   } else {
     identical(@endpoint, last)
   }
@@ -141,14 +143,15 @@ pub fn Client.take_ending(edit self, now: MonotonicTime) -> Ending? {
   replace(edit @endpoint, successor).into_ending()
 }
 
-// Returns the session as bytes, for you to store. Guard them as you would its id.
+// Returns the session as bytes, for you to store. Guard them as you would its id. From now on,
+// this client's sessions are kept, and `next_output` asks for a save when it needs one.
 pub fn Client.save(edit self, now: MonotonicTime) -> List<u8> {
   spec wanted = expected.save(old @endpoint, now)
 
   claim identical(@endpoint, wanted.0) and Save.decode(result) == Save.client(wanted.1)
 
   @endpoint.advance(now)
-  Save.client(@endpoint.snapshot()).encode()
+  Save.client(@endpoint.save()).encode()
 }
 
 // Returns none until the server has welcomed this client.

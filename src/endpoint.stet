@@ -20,8 +20,9 @@ pub data Options {
   expire_after: Duration = 5m,
 } where 0s < drop_after <= expire_after
 
-// What to do next with a connection.
-pub type Output = write(Frame) | wait_until(MonotonicTime) | hang_up(HangUp)
+// What to do next with a connection. `save` takes the place of a frame while a kept session is
+// unsaved: save it, store the bytes, and ask again.
+pub type Output = write(Frame) | save | wait_until(MonotonicTime) | hang_up(HangUp)
 
 // Why a connection is of no more use. Unless the session has ended, it can go on over another.
 pub type HangUp = displaced | disconnected | silent | unexpected_frame | session_ended
@@ -99,6 +100,7 @@ pub type Endpoint {
   has_pinged: Bool = false,
 
   pub readonly runs: Runs = Runs(),
+  pub readonly keeping: Keeping = :not_kept,
 }
   // A session that has ended can only say goodbye, and stays ended.
   claim if @end is none { @link is not :leaving(_) } else { @link is :down(_) | :leaving(_) }
@@ -140,6 +142,16 @@ pub type Endpoint {
   // A displaced connection never becomes the latest again.
   claim every pub method { @attempt >= old @attempt }
 
+  // A kept session becomes unsaved by just the changes that the peer mustn't hear of before a save.
+  claim every pub method except [save] {
+    @keeping
+      == if old @keeping is :saved and @needs_saving_since(old self) {
+        Keeping.unsaved(old @handled)
+      } else {
+        old @keeping
+      }
+  }
+
   // The outbox keeps to the budget that the user set.
   claim @outbox.budget == @options.budget
   claim every pub method { @options == old @options }
@@ -174,6 +186,7 @@ pub type Endpoint {
 // A client's end, with no session or connection yet.
 pub fn Endpoint.new(options: Options, now: MonotonicTime) -> Endpoint {
   claim result.is_fresh(options, now) and result.session is none and result.link is :down(_)
+  claim result.keeping is :not_kept
 
   Endpoint { options, outbox: Outbox(options.budget), now, heard_at: now, quiet_since: now }
 }
@@ -182,7 +195,7 @@ pub fn Endpoint.new(options: Options, now: MonotonicTime) -> Endpoint {
 // so any attempt to resume is newer.
 pub fn Endpoint.opened(session: SessionId, options: Options, now: MonotonicTime) -> Endpoint {
   claim result.is_fresh(options, now) and result.session == session
-  claim result.attempt == 0 and result.link == :welcoming(session)
+  claim result.attempt == 0 and result.link == :welcoming(session) and result.keeping is :not_kept
 
   Endpoint { ..Endpoint(options, now), session, link: :welcoming(session) }
 }
@@ -192,8 +205,18 @@ pub fn Endpoint.opened(session: SessionId, options: Options, now: MonotonicTime)
 pub fn Endpoint.successor(self) -> Endpoint {
   claim result.is_fresh(@options, @now) and result.session is none
   claim result.attempt == @attempt and result.link == :down(:session_ended)
+  claim if @keeping is :not_kept {
+    result.keeping is :not_kept
+  } else {
+    result.keeping == :unsaved(0)
+  }
 
-  Endpoint { ..Endpoint(@options, @now), attempt: @attempt, link: :down(:session_ended) }
+  Endpoint {
+    ..Endpoint(@options, @now),
+    attempt: @attempt,
+    link: :down(:session_ended),
+    keeping: if @keeping is :not_kept { :not_kept } else { :unsaved(0) },
+  }
 }
 
 // Tasks can read the clock in one order and call in another, so an earlier time changes nothing.
@@ -243,6 +266,7 @@ pub fn Endpoint.dial(edit self) {
   claim @attempt > old @attempt
   claim if @end is none { @link is :dialing and @quiet_since == @now }
 
+  @mark_unsaved()
   @attempt += 1
   @quiet_since = @now
   @link = if @end is none { :dialing } else { :down(:session_ended) }
@@ -283,6 +307,7 @@ pub fn Endpoint.resume(edit self, session: SessionId, attempt: Count, handled: C
 
   // A greeting that was delayed has an old count, which mustn't end a session that has moved on.
   if attempt <= @attempt { fail :superseded }
+  @mark_unsaved()
   @attempt = attempt
   @take_count(handled) catch reason {
     @stop(reason, is_from_peer: false)
@@ -315,6 +340,7 @@ pub fn Endpoint.send(edit self, body: [u8]) -> Count fails SendError {
 
   @check_sendable(body)
   if not @outbox.has_room(body.size) { fail :full }
+  @mark_unsaved()
   @outbox.push(body)
   @outbox.accepted
 }
@@ -339,6 +365,7 @@ pub fn Endpoint.send_evicting(edit self, body: [u8]) -> Sent fails SendError {
 
   @check_sendable(body)
   evicted = @outbox.make_room(body.size) else fail :full
+  @mark_unsaved()
   @outbox.push(body)
   Sent { number: @outbox.accepted, evicted }
 }
@@ -463,6 +490,7 @@ fn Endpoint.awaits(self, session: SessionId) -> Bool {
 fn Endpoint.take_welcome(edit self, session: SessionId, handled: Count) {
   proved require @link is :awaiting_welcome
 
+  @mark_unsaved()
   @hear()
   @session = session
   @link = :up
@@ -487,16 +515,25 @@ fn Endpoint.take_message(edit self, number: Count, take body: Message, handled: 
     return none
   }
 
+  @mark_unsaved()
   @handled = number
   @owes_ack = true
   body
 }
 
 pub fn Endpoint.next_output(edit self, attempt: Count) -> Output {
+  spec must_save = old @keeping is :unsaved(_) and (old self).has_frame_due()
+  spec is_free = attempt == old @attempt and not must_save
+
   claim if attempt != old @attempt { result == :hang_up(:displaced) and identical(self, old self) }
 
+  // While the session is unsaved, `save` takes the place of any frame, and that frame stays due.
+  claim (result is :save) == (attempt == old @attempt and must_save)
+  claim if old @keeping is :unsaved(_) { result is not :write(_) and identical(self, old self) }
+  claim if is_free { (result is :write(_)) == (old self).has_frame_due() }
+
   // Messages go out in order from the cursor, each under its own number.
-  claim if attempt == old @attempt and old @link is :up and old @outbox.cursor < @outbox.log.size {
+  claim if is_free and old @link is :up and old @outbox.cursor < @outbox.log.size {
     result is :write(:message(number, body, _))
       and number == old @outbox.cursor + 1
       and body == @outbox.log[number - 1]
@@ -509,7 +546,7 @@ pub fn Endpoint.next_output(edit self, attempt: Count) -> Output {
   claim if result is :write(frame) and frame is not :open { frame.handled_count() == @handled }
 
   // A connection begins with a greeting and a welcome, and may end with a farewell.
-  claim if attempt == old @attempt {
+  claim if is_free {
     match old @link {
       :down(why) => result == :hang_up(why) and identical(self, old self)
       :dialing => @link is :awaiting_welcome and result == :write(@greeting())
@@ -522,7 +559,7 @@ pub fn Endpoint.next_output(edit self, attempt: Count) -> Output {
 
   // With no message to write, it pings once when the peer has been quiet for half of `drop_after`,
   // or else writes any ack that's owed. Once those are written, it waits.
-  claim if attempt == old @attempt and old @link is :up and old @outbox.cursor == @outbox.log.size {
+  claim if is_free and old @link is :up and old @outbox.cursor == @outbox.log.size {
     if not old @has_pinged and @now >= @quiet_since + @options.drop_after / 2 {
       result is :write(:ping(_)) and @has_pinged
     } else if old @owes_ack {
@@ -544,6 +581,7 @@ pub fn Endpoint.next_output(edit self, attempt: Count) -> Output {
   }
 
   if attempt != @attempt { return :hang_up(:displaced) }
+  if @keeping is :unsaved(_) and @has_frame_due() { return :save }
 
   frame: Frame = match @link {
     :down(why) => return :hang_up(why)
@@ -567,16 +605,26 @@ pub fn Endpoint.next_output(edit self, attempt: Count) -> Output {
   :write(frame)
 }
 
+fn Endpoint.has_frame_due(self) -> Bool {
+  match @link {
+    :down(_) | :awaiting_welcome => false
+    :dialing | :welcoming(_) | :leaving(_) => true
+    :up => @outbox.cursor < @outbox.accepted or @is_ping_due() or @owes_ack
+  }
+}
+
 // Messages carry the count too, so acks and messages never hold each other up.
 fn Endpoint.next_traffic(edit self) -> Frame? {
   if @outbox.next() is some(body) { return :message(@outbox.cursor, body, @handled) }
-  if not @has_pinged and @now >= @ping_at() {
+  if @is_ping_due() {
     @has_pinged = true
     return :ping(@handled)
   }
 
   if @owes_ack { :ack(@handled) } else { none }
 }
+
+fn Endpoint.is_ping_due(self) -> Bool { not @has_pinged and @now >= @ping_at() }
 
 fn Endpoint.ping_at(self) -> MonotonicTime { @quiet_since + @options.drop_after / 2 }
 
@@ -622,6 +670,7 @@ fn Endpoint.leave(edit self, reason: Reason) {
 fn Endpoint.stop(edit self, reason: Reason, is_from_peer: Bool) {
   proved require @end is none
 
+  @mark_unsaved()
   @end = End { reason, is_from_peer }
   @link = :down(:session_ended)
 }

@@ -76,7 +76,8 @@ pub fn receive(
 
 pub fn next_output(before: Endpoint, attempt: Count, now: MonotonicTime) -> (Endpoint, Output) {
   claim is_on_time(before, result.0, now)
-  claim if is_over(before, now) { result.1 is :hang_up(_) | :write(:end(_, _)) }
+  claim if is_over(before, now) { result.1 is :hang_up(_) | :write(:end(_, _)) | :save }
+  claim if before.keeping is :not_kept { result.1 is not :save }
 
   var end = advance(before, now)
   output = end.next_output(attempt)
@@ -101,8 +102,8 @@ pub fn save(before: Endpoint, now: MonotonicTime) -> (Endpoint, Snapshot) {
   claim is_on_time(before, result.0, now)
   claim is_over(before, now) == (result.1.end is not none)
 
-  end = advance(before, now)
-  snapshot = end.snapshot()
+  var end = advance(before, now)
+  snapshot = end.save()
   (end, snapshot)
 }
 

@@ -24,7 +24,8 @@ pub ServerConnection is Equal
 // `displaced` is the session's older connection, if that still looked alive. Close its socket.
 pub data Accepted { connection: ServerConnection, is_new: Bool, displaced: ServerConnection? }
 
-// A connection that can't have its session. Write `farewell()` to it, and close it.
+// A connection that can't have its session. Write `farewell()` to it, and close it. That can't wait
+// for a save, so for a kept session `handled` counts only the deliveries in the latest one.
 pub data Refusal { reason: Reason, handled: Count = 0 }
 
 pub Refusal is Shown {
@@ -67,7 +68,7 @@ pub fn Server.accept(
 
       @has_replaced(old self, session, end)
         and if refused is some(reason) {
-          fails refusal and refusal == Refusal { reason, handled: before.handled }
+          fails refusal and refusal == Refusal { reason, handled: before.handled_for_good() }
         } else {
           succeeds
             and result.connection == ServerConnection { session, attempt }
@@ -110,7 +111,7 @@ fn Server.resume(
   was_connected = endpoint.link is not :down(_)
 
   endpoint.resume(session, connection.attempt, handled) catch reason {
-    fail Refusal { reason, handled: endpoint.handled }
+    fail Refusal { reason, handled: endpoint.handled_for_good() }
   }
 
   Accepted { connection, is_new: false, displaced: if was_connected { older } else { none } }
@@ -281,7 +282,8 @@ fn Server.find_finished(edit self, now: MonotonicTime) -> List<SessionId> {
 }
 
 // Returns a session as bytes, for you to store, or none if it's unknown. Guard them as you would
-// its id, and delete them once you have its ending.
+// its id, and delete them once you have its ending. From now on, the session is kept, and
+// `next_output` asks for a save when it needs one.
 pub fn Server.save(edit self, session: SessionId, now: MonotonicTime) -> List<u8>? {
   claim if (old @sessions).get(session) is some(before) {
     (end, snapshot) = expected.save(before, now)
@@ -294,7 +296,7 @@ pub fn Server.save(edit self, session: SessionId, now: MonotonicTime) -> List<u8
 
   edit endpoint = try @sessions.get(session)
   endpoint.advance(now)
-  Save.server(endpoint.snapshot()).encode()
+  Save.server(endpoint.save()).encode()
 }
 
 // How a session stood at the latest time that it was given, or none if it's unknown.

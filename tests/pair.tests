@@ -1,0 +1,112 @@
+// A client and a server with a connection between them, for the tests of saving and restoring.
+
+import resumable { Client, ClientConnection, Frame, Message, Output, Server, ServerConnection }
+import resumable { SessionId }
+
+pub const session = SessionId { high: 0, low: 1 }
+pub const spare = SessionId { high: 0, low: 2 }
+
+// The earliest clock that there is, so that nothing can be put before its start.
+pub fn at(elapsed: Duration) -> MonotonicTime { MonotonicTime.distant_past() + elapsed }
+
+pub type Side = client | server
+
+pub fn Side.peer(self) -> Side {
+  if self is :client { :server } else { :client }
+}
+
+pub data Pair {
+  client: Client,
+  server: Server,
+  near: ClientConnection,
+  far: ServerConnection,
+  now: MonotonicTime,
+}
+
+// Opens a session at 0s.
+pub fn Pair.new() -> Pair {
+  var client = Client(), server = Server(), now = at(0s)
+  near = client.connect(now)
+  far = server.accept(written(client.next_output(near, now)), session, now).connection
+  var pair = Pair { client, server, near, far, now }
+  _ = pair.carry(:server)
+  pair
+}
+
+pub fn written(output: Output) -> Frame {
+  :write(frame) = output else panic("there's nothing to write")
+  frame
+}
+
+pub fn Pair.send(edit self, side: Side, body: Str) -> ignorable Size {
+  match side {
+    :client => @client.send(body, @now)
+    :server => @server.send(session, body, @now)
+  }
+}
+
+pub fn Pair.save(edit self, side: Side) -> ignorable List<u8> {
+  match side {
+    :client => @client.save(@now)
+    :server => @server.save(session, @now) else panic("the server has the session")
+  }
+}
+
+// A frame is lost, unless the test passes it on.
+pub fn Pair.output(edit self, side: Side) -> Output {
+  match side {
+    :client => @client.next_output(@near, @now)
+    :server => @server.next_output(@far, @now)
+  }
+}
+
+pub fn Pair.receive(edit self, side: Side, frame: Frame) -> Message? {
+  match side {
+    :client => @client.receive(@near, frame, @now)
+    :server => @server.receive(@far, frame, @now)
+  }
+}
+
+// This side's next frame arrives. Returns what that delivers.
+pub fn Pair.carry(edit self, side: Side) -> Message? {
+  frame = written(@output(side))
+  @receive(side.peer(), frame)
+}
+
+pub fn Pair.disconnect(edit self, side: Side) {
+  match side {
+    :client => @client.disconnect(@near)
+    :server => @server.disconnect(@far)
+  }
+}
+
+pub fn Pair.close(edit self, side: Side) {
+  match side {
+    :client => @client.close(@now)
+    :server => @server.close(session, @now)
+  }
+}
+
+// The side's next frame, after a save if it asks for one.
+pub fn Pair.next_frame(edit self, side: Side) -> Frame {
+  output = @output(side)
+  if output is not :save { return written(output) }
+  @save(side)
+  written(@output(side))
+}
+
+// Makes a new connection, and returns the client's greeting.
+pub fn Pair.greet(edit self) -> Frame {
+  @near = @client.connect(@now)
+  @next_frame(:client)
+}
+
+// Returns the welcome's count, or fails if the server refuses.
+pub fn Pair.resume(edit self) -> ignorable Size {
+  greeting = @greet()
+  @far = @server.accept(greeting, spare, @now).connection
+  welcome = @next_frame(:server)
+  _ = @receive(:client, welcome)
+  :welcome(_, count) = welcome else panic("the server begins with a welcome")
+  count
+}
