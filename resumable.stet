@@ -11,6 +11,7 @@ import ./src/client
 import ./src/endpoint
 import ./src/frames
 import ./src/outbox
+import ./src/saves
 import ./src/server
 
 pub type Client = client.Client
@@ -40,3 +41,5 @@ pub type State = endpoint.State
 pub type Ending = endpoint.Ending
 pub type Reason = frames.Reason
 pub type Unconfirmed = outbox.Unconfirmed
+
+pub type RestoreError = saves.RestoreError

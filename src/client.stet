@@ -1,10 +1,10 @@
 // The end of a session that makes the connections.
 
-import ./endpoint { Ending, Endpoint, Options, Output, SendError, Sent, Status }
+import ./endpoint { Ending, Endpoint, Options, Output, SendError, Sent, Snapshot, Status }
 import ./expected
 import ./frames { Frame, SessionId }
 import ./outbox { Count, Message }
-import ./saves { Save }
+import ./saves { RestoreError, Save }
 
 pub type Client { endpoint: Endpoint }
   // Every session has the options that the user set.
@@ -35,6 +35,34 @@ pub fn Client.new(options: Options = Options {}) -> Client {
   claim result.endpoint.keeping is :not_kept
 
   Client { endpoint: Endpoint(options, MonotonicTime.distant_past()) }
+}
+
+// Makes a client from its latest save, with no connection. `now` is on the new clock, and `away` is
+// how long the program wasn't running.
+pub fn Client.restore(
+  saved: [u8],
+  now: MonotonicTime,
+  away: Duration,
+  options: Options = Options {},
+) -> Client fails RestoreError {
+  claim if Save.decode(saved) is some(:client(snapshot)) and is_possible(snapshot) {
+    if snapshot.outbox.fits(options.budget) {
+      succeeds and result.endpoint.is_restored(snapshot, options, now, away)
+    } else {
+      fails :over_budget
+    }
+  } else {
+    fails :damaged
+  }
+
+  some(:client(snapshot)) = Save.decode(saved) else fail :damaged
+  if not is_possible(snapshot) { fail :damaged }
+  Client { endpoint: Endpoint.restore(snapshot, options, now, away) else fail :over_budget }
+}
+
+// No client writes or handles a message before its first welcome.
+fn is_possible(snapshot: Snapshot) -> Bool {
+  snapshot.session is not none or (snapshot.outbox.written == 0 and snapshot.handled == 0)
 }
 
 // Call this for each new connection. It displaces the one before.
@@ -149,6 +177,7 @@ pub fn Client.save(edit self, now: MonotonicTime) -> List<u8> {
   spec wanted = expected.save(old @endpoint, now)
 
   claim identical(@endpoint, wanted.0) and Save.decode(result) == Save.client(wanted.1)
+  claim is_possible(wanted.1)
 
   @endpoint.advance(now)
   Save.client(@endpoint.save()).encode()

@@ -191,3 +191,11 @@ test "a save leaves out the messages that were confirmed" {
   saved = client.save(at(0s))
   expect not saved.contains("first") and saved.contains("second")
 }
+
+test "a save with a good checksum is damaged if no client could have made it" {
+  var client = Client()
+  connection = client.connect_and_be_welcomed(at(0s))
+  _ = client.receive(connection, :message(1, ['x'], 0), at(0s))
+  forged = Save.client(Snapshot { ..client.endpoint.save(), session: none }).encode()
+  expect Client.restore(forged, at(0s), 0s) fails :damaged
+}

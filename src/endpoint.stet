@@ -95,7 +95,11 @@ pub type Endpoint {
   // When the peer was last heard from, or else when this end was first used.
   pub readonly heard_at: MonotonicTime,
 
-  // The same for the latest connection alone.
+  // The silence that a restored session brings with it. It can't be taken off `heard_at`, since the
+  // new clock may not go back that far.
+  pub readonly prior_silence: Duration = 0s,
+
+  // When the latest connection was last heard on, or else when it was made.
   quiet_since: MonotonicTime,
   has_pinged: Bool = false,
 
@@ -110,19 +114,21 @@ pub type Endpoint {
   }
 
   // A session that's overdue has always expired, and a connection that's silent has been dropped.
-  claim if @end is none { @now - @heard_at < @options.expire_after }
+  claim if @end is none { @now - @heard_at + @prior_silence < @options.expire_after }
   claim if @link is not :down(_) { @now - @quiet_since < @options.drop_after }
 
   // A client's time hasn't started until it has a session or a message.
-  claim if @session is none and @outbox.accepted == 0 { @heard_at >= @now }
+  claim if @session is none and @outbox.accepted == 0 { @heard_at >= @now and @prior_silence == 0s }
 
   // What's heard on a connection is heard by its session too.
-  claim @quiet_since <= @now and @heard_at <= @now
-  claim if @link is :up | :welcoming(_) { @quiet_since <= @heard_at }
+  claim @quiet_since <= @now and @heard_at <= @now and @prior_silence >= 0s
+  claim if @link is :up | :welcoming(_) { @quiet_since <= @heard_at and @prior_silence == 0s }
 
   // Only a connection that has joined the session can keep it from expiring.
   claim every pub method {
-    if (old self).is_in_use() and @end is none and @heard_at != old @heard_at {
+    if (old self).is_in_use()
+        and @end is none
+        and (@heard_at != old @heard_at or @prior_silence != old @prior_silence) {
       old @link is :up | :welcoming(_) or @link is :up | :welcoming(_)
     }
   }
@@ -137,7 +143,7 @@ pub type Endpoint {
   }
 
   // A run's count has been confirmed, so a resumption with a lower one is refused.
-  claim if @runs.latest is some(run) { run.count <= @outbox.confirmed }
+  claim if @runs.latest is some(run) { run.count <= @outbox.confirmed and run.began_at <= @now }
 
   // A displaced connection never becomes the latest again.
   claim every pub method { @attempt >= old @attempt }
@@ -164,6 +170,7 @@ pub type Endpoint {
   claim every pub method except [receive] { @session == old @session }
   claim every pub method except [receive] { @handled == old @handled }
   claim every pub method except [advance, receive, resume] { @heard_at == old @heard_at }
+  claim every pub method except [receive, resume] { @prior_silence == old @prior_silence }
   claim every pub method except [dial, receive, resume] { @quiet_since == old @quiet_since }
   claim every pub method except [next_output, receive] { @owes_ack == old @owes_ack }
   claim every pub method except [next_output, receive, resume] { @has_pinged == old @has_pinged }
@@ -238,7 +245,7 @@ pub fn Endpoint.advance(edit self, now: MonotonicTime) {
 
   latest = max(@now, now)
   if @is_unused() { @heard_at = latest }
-  if @end is none and latest - @heard_at >= @options.expire_after {
+  if @end is none and @silence_at(latest) >= @options.expire_after {
     @stop(:expired, is_from_peer: false)
   } else if latest - @quiet_since >= @options.drop_after {
     @drop_link(:silent)
@@ -250,12 +257,16 @@ pub fn Endpoint.advance(edit self, now: MonotonicTime) {
 // A client with no session and no messages has nothing that could expire.
 fn Endpoint.is_unused(self) -> Bool { @session is none and @outbox.accepted == 0 }
 
+fn Endpoint.silence_at(self, now: MonotonicTime) -> Duration { now - @heard_at + @prior_silence }
+
 pub fn Endpoint.expires_at(self) -> MonotonicTime {
-  if @is_unused() { MonotonicTime.distant_future() } else { @heard_at + @options.expire_after }
+  if @is_unused() { return MonotonicTime.distant_future() }
+  @heard_at + (@options.expire_after - @prior_silence)
 }
 
 fn Endpoint.hear(edit self) {
   @heard_at = @now
+  @prior_silence = 0s
   @quiet_since = @now
   @has_pinged = false
 }
@@ -293,6 +304,7 @@ pub fn Endpoint.resume(edit self, session: SessionId, attempt: Count, handled: C
   }
 
   claim @heard_at == if succeeds { old @now } else { old @heard_at }
+  claim @prior_silence == if succeeds { 0s } else { old @prior_silence }
 
   // A refusal says why the session ended, or else that the greeting came too late.
   claim if @end is some(end) {
@@ -450,7 +462,7 @@ pub fn Endpoint.receive(edit self, attempt: Count, take frame: Frame) -> Message
 
   // Whatever is heard from the peer puts off the expiry and the next ping.
   claim if is_heard and (is_welcome or old @link is :up | :welcoming(_)) {
-    @heard_at == old @now and @quiet_since == old @now and not @has_pinged
+    @heard_at == old @now and @prior_silence == 0s and @quiet_since == old @now and not @has_pinged
   }
 
   // A delivery or a ping earns an ack.
@@ -575,7 +587,7 @@ pub fn Endpoint.next_output(edit self, attempt: Count) -> Output {
   // A caller that waits as it's told never spins, and never sleeps through a deadline.
   claim if result is :wait_until(time) {
     (time > @now or @now == MonotonicTime.distant_future())
-      and time - @heard_at <= @options.expire_after
+      and time - @heard_at + @prior_silence <= @options.expire_after
       and time - @quiet_since <= @options.drop_after
       and (@link is not :up or @has_pinged or time - @quiet_since <= @options.drop_after / 2)
   }
@@ -691,7 +703,9 @@ pub fn Endpoint.status(self) -> Status {
     and result.held_messages == held.size
     and result.held_bytes == held.sum(message => message.size)
 
-  claim if @is_in_use() { result.expires_at == @heard_at + @options.expire_after }
+  claim if @is_in_use() {
+    result.expires_at == @heard_at + (@options.expire_after - @prior_silence)
+  }
 
   // If nothing more is heard, the session expires at the time that's shown, and not before.
   claim every time: MonotonicTime {
@@ -741,6 +755,7 @@ pub spec fn Endpoint.is_fresh(self, options: Options, now: MonotonicTime) -> Boo
     and @handled == 0
     and @now == now
     and @heard_at == now
+    and @prior_silence == 0s
     and @quiet_since == now
     and not @has_pinged
     and @runs.behind.size == 0
@@ -750,7 +765,7 @@ pub spec fn Endpoint.is_in_use(self) -> Bool { @session is not none or @outbox.l
 
 // Whether the session is still going, but the peer will have been silent for too long at `now`.
 pub spec fn Endpoint.expires_by(self, now: MonotonicTime) -> Bool {
-  @end is none and @is_in_use() and now - @heard_at >= @options.expire_after
+  @end is none and @is_in_use() and now - @heard_at + @prior_silence >= @options.expire_after
 }
 
 // Whether this is the same session as `before`, later on, with none of its past forgotten.

@@ -31,7 +31,7 @@ pub type Outbox {
   // How far any connection has ever got.
   pub readonly written: Count = 0,
 
-  // Every message that was ever accepted.
+  // Every message that was ever accepted. After a restore, those that the save left out are blank.
   pub readonly log: ProofOnly<List<Message>> = proof_only([]),
 }
   claim @confirmed <= @released <= @cursor <= @written <= @accepted
@@ -64,6 +64,19 @@ pub spec fn Outbox.fits_after(self, count: Int, size: Int) -> Bool {
   0 <= count <= @log.size
     and @log.size - count < @budget.messages
     and @log[count..].sum(message => message.size) + size <= @budget.bytes
+}
+
+pub spec fn OutboxSnapshot.fits(self, budget: Budget) -> Bool {
+  @held.size <= budget.messages and @held.sum(message => message.size) <= budget.bytes
+}
+
+pub spec fn Outbox.is_restored(self, snapshot: OutboxSnapshot) -> Bool {
+  @held.items() == snapshot.held
+    and @accepted == snapshot.accepted
+    and @confirmed == snapshot.confirmed
+    and @released == snapshot.released
+    and @cursor == snapshot.cursor
+    and @written == snapshot.written
 }
 
 pub fn Outbox.new(budget: Budget) -> Outbox { Outbox { budget } }
@@ -175,6 +188,32 @@ pub fn Outbox.snapshot(self, may_write: Bool) -> OutboxSnapshot {
     cursor: if may_write { @accepted } else { @cursor },
     written: if may_write { @accepted } else { @written },
   }
+}
+
+// Returns none if the snapshot's messages don't fit the budget.
+pub fn Outbox.restore(snapshot: OutboxSnapshot, budget: Budget) -> Outbox? {
+  claim (result is not none) == snapshot.fits(budget)
+  claim if result is some(outbox) { outbox.budget == budget and outbox.is_restored(snapshot) }
+
+  var outbox = Outbox {
+    budget,
+    accepted: snapshot.released,
+    confirmed: snapshot.confirmed,
+    released: snapshot.released,
+    cursor: snapshot.released,
+    written: snapshot.released,
+    log: proof_only(range_list(0, snapshot.released).map(_ => Message())),
+  }
+
+  for at, body in snapshot.held {
+    invariant outbox.budget == budget and outbox.held.items() == snapshot.held[..at]
+    invariant outbox.confirmed == snapshot.confirmed and outbox.released == snapshot.released
+
+    if not outbox.has_room(body.size) { return none }
+    outbox.push(body)
+  }
+
+  Outbox { ..outbox, cursor: snapshot.cursor, written: snapshot.written }
 }
 
 // Gives up every message that's still held, oldest first.

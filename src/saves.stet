@@ -9,6 +9,16 @@ pub type Save = client(Snapshot) | server(Snapshot)
 
 Save is Bytes
 
+pub table RestoreError | explanation: Str {
+  damaged              | "the save is damaged, or is from the other kind of end"
+  in_use               | "the server already has the session"
+  over_budget          | "the saved messages don't fit the budget"
+}
+
+pub RestoreError is Shown {
+  fn text(self) -> Text { @explanation }
+}
+
 const checksum_size = 4
 
 // The checksum shows a byte that has changed. The value before it says where it ends, so one that's

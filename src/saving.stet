@@ -1,4 +1,5 @@
-// Saving an end. Once it has been saved, it tells the peer nothing that its latest save lacks.
+// Saving and restoring an end. Once it has been saved, it tells the peer nothing that its latest
+// save lacks.
 
 part of endpoint
 
@@ -25,7 +26,7 @@ pub fn Endpoint.save(edit self) -> Snapshot {
     and result.attempt == @attempt
     and result.handled == @handled
     and result.end == @end
-    and result.silence == @now - @heard_at
+    and result.silence == @now - @heard_at + @prior_silence
     and result.run == @runs.snapshot(@now)
 
   // If it had an id and was connecting or connected, all of its messages count as written.
@@ -42,7 +43,41 @@ pub fn Endpoint.save(edit self) -> Snapshot {
     outbox: @outbox.snapshot(may_write),
     end: @end,
     run: @runs.snapshot(@now),
-    silence: @now - @heard_at,
+    silence: @silence_at(@now),
+  }
+}
+
+// Returns none if the snapshot's messages don't fit the budget.
+pub fn Endpoint.restore(
+  snapshot: Snapshot,
+  options: Options,
+  now: MonotonicTime,
+  away: Duration,
+) -> Endpoint? {
+  claim (result is not none) == snapshot.outbox.fits(options.budget)
+  claim if result is some(end) { end.is_restored(snapshot, options, now, away) }
+
+  outbox = try Outbox.restore(snapshot.outbox, options.budget)
+  time_away = max(away, 0s)
+  has_started = snapshot.session is not none or outbox.accepted > 0
+  silence = if has_started { snapshot.silence + time_away } else { 0s }
+  is_overdue = snapshot.end is none and silence >= options.expire_after
+  end: End? = if is_overdue { End { reason: :expired, is_from_peer: false } } else { snapshot.end }
+
+  Endpoint {
+    options,
+    outbox,
+    session: snapshot.session,
+    attempt: snapshot.attempt,
+    link: :down(if end is none { :disconnected } else { :session_ended }),
+    end,
+    handled: snapshot.handled,
+    now,
+    heard_at: now,
+    prior_silence: silence,
+    quiet_since: now,
+    runs: Runs.restore(snapshot.run, now, time_away),
+    keeping: if is_overdue { :unsaved(snapshot.handled) } else { :saved },
   }
 }
 
@@ -54,6 +89,34 @@ fn Endpoint.mark_unsaved(edit self) {
 // How many deliveries a restart can't undo.
 pub fn Endpoint.handled_for_good(self) -> Count {
   if @keeping is :unsaved(handled) { handled } else { @handled }
+}
+
+// Whether this is the end that `snapshot` holds, once the program has been `away`.
+pub spec fn Endpoint.is_restored(
+  self,
+  snapshot: Snapshot,
+  options: Options,
+  now: MonotonicTime,
+  away: Duration,
+) -> Bool {
+  passed = if away < 0s { 0s } else { away }
+  silence = if @is_in_use() { snapshot.silence + passed } else { 0s }
+
+  @options == options
+    and @session == snapshot.session
+    and @attempt == snapshot.attempt
+    and @handled == snapshot.handled
+    and @outbox.is_restored(snapshot.outbox)
+    and @runs.is_restored(snapshot.run, now, passed)
+    and @now == now
+    and @heard_at == now
+    and @prior_silence == silence
+    and @link == :down(if @end is none { :disconnected } else { :session_ended })
+    and if snapshot.end is none and silence >= options.expire_after {
+      @has_ended_here(:expired) and @keeping == :unsaved(@handled)
+    } else {
+      @end == snapshot.end and @keeping is :saved
+    }
 }
 
 // Whether, since `before`, a message was queued or delivered, a connection was made, accepted or

@@ -4,7 +4,7 @@ import ./endpoint { Ending, Endpoint, Options, Output, SendError, Sent, Status }
 import ./expected
 import ./frames { Frame, Reason, SessionId }
 import ./outbox { Count, Message }
-import ./saves { Save }
+import ./saves { RestoreError, Save }
 
 pub type Server { options: Options, sessions: Map<SessionId, Endpoint> = Map() }
   // Every session has the options that the user set, and is kept under its own id.
@@ -297,6 +297,40 @@ pub fn Server.save(edit self, session: SessionId, now: MonotonicTime) -> List<u8
   edit endpoint = try @sessions.get(session)
   endpoint.advance(now)
   Save.server(endpoint.save()).encode()
+}
+
+// Puts a session back from its latest save, with no connection, and returns its id. `now` is on the
+// new clock, and `away` is how long the program wasn't running.
+pub fn Server.restore(
+  edit self,
+  saved: [u8],
+  now: MonotonicTime,
+  away: Duration,
+) -> ignorable SessionId fails RestoreError {
+  claim if Save.decode(saved) is some(:server(snapshot)) and snapshot.session is some(session) {
+    if (old @sessions).has(session) {
+      fails :in_use
+    } else if not snapshot.outbox.fits(@options.budget) {
+      fails :over_budget
+    } else {
+      succeeds
+        and result == session
+        and @sessions.get(session) is some(end)
+        and end.is_restored(snapshot, @options, now, away)
+        and @has_replaced(old self, session, end)
+    }
+  } else {
+    fails :damaged
+  }
+
+  claim if fails { identical(self, old self) }
+
+  some(:server(snapshot)) = Save.decode(saved) else fail :damaged
+  session = snapshot.session else fail :damaged
+  if @sessions.has(session) { fail :in_use }
+  endpoint = Endpoint.restore(snapshot, @options, now, away) else fail :over_budget
+  @sessions[session] = endpoint
+  session
 }
 
 // How a session stood at the latest time that it was given, or none if it's unknown.

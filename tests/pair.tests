@@ -1,7 +1,7 @@
 // A client and a server with a connection between them, for the tests of saving and restoring.
 
 import resumable { Client, ClientConnection, Frame, Message, Output, Server, ServerConnection }
-import resumable { SessionId }
+import resumable { Ending, Options, SessionId, Status }
 
 pub const session = SessionId { high: 0, low: 1 }
 pub const spare = SessionId { high: 0, low: 2 }
@@ -109,4 +109,37 @@ pub fn Pair.resume(edit self) -> ignorable Size {
   _ = @receive(:client, welcome)
   :welcome(_, count) = welcome else panic("the server begins with a welcome")
   count
+}
+
+// Kills this side's program, and starts another from a save.
+pub fn Pair.restart(
+  edit self,
+  side: Side,
+  saved: [u8],
+  away: Duration = 0s,
+  options: Options = Options {},
+) {
+  match side {
+    :client => @client = Client.restore(saved, @now, away, options)
+    :server => {
+      var server = Server(options)
+      restored = server.restore(saved, @now, away)
+      expect restored == session
+      @server = server
+    }
+  }
+}
+
+pub fn Pair.status(self, side: Side) -> Status {
+  match side {
+    :client => @client.status()
+    :server => @server.status(session) else panic("the server has the session")
+  }
+}
+
+pub fn Pair.take_ending(edit self, side: Side) -> Ending? {
+  match side {
+    :client => @client.take_ending(@now)
+    :server => @server.take_endings(@now).first()?.1
+  }
 }
