@@ -24,8 +24,8 @@ pub data Pair {
 }
 
 // Opens a session at 0s.
-pub fn Pair.new() -> Pair {
-  var client = Client(), server = Server(), now = at(0s)
+pub fn Pair.new(options: Options = Options {}) -> Pair {
+  var client = Client(options), server = Server(options), now = at(0s)
   near = client.connect(now)
   far = server.accept(written(client.next_output(near, now)), session, now).connection
   var pair = Pair { client, server, near, far, now }
