@@ -1,6 +1,6 @@
 // A Client and a Server that did nothing would meet a Conversation's claims. This proves that,
 // whatever has happened so far, one good connection gets every message through, unless its
-// resumption is the one that stalls.
+// resumption is the one that stalls. An end that's unsaved is saved before it writes.
 
 part of conversation
 
@@ -29,6 +29,7 @@ pub fn Conversation.catch_up(edit self, now: MonotonicTime) {
     // The two ends stay connected and in step.
     invariant @is_client_ready(near, now) and @is_server_ready(far, now)
 
+    @save_client(near, now)
     @carry_up(near, far, now)
   }
 
@@ -38,6 +39,7 @@ pub fn Conversation.catch_up(edit self, now: MonotonicTime) {
     invariant @up.has_moved(old @up, frames: 1 + (old @up).missed(), delivered: (old @up).missed())
     invariant @down.has_moved(old @down, frames: 1 + done, delivered: done)
 
+    @save_server(far, now)
     @carry_down(near, far, now)
   }
 }
@@ -50,6 +52,7 @@ fn Conversation.greet(edit self, now: MonotonicTime) -> ClientConnection {
   claim @down.has_moved(old @down, frames: 0, delivered: 0)
 
   near = @client_connects(now)
+  if @client.is_unsaved() { @client_saves(now) }
   @client_writes(near, now)
 
   // Greeting changes nothing that a stall depends on, but for letting the time pass.
@@ -67,6 +70,7 @@ fn Conversation.welcome(edit self, now: MonotonicTime) -> ServerConnection? {
   claim @down.has_moved(old @down, frames: 1, delivered: 0)
 
   far = try @server_accepts(@up.frames[@up.frames.size - 1], @session, now)
+  if @server.is_unsaved(@session) { @server_saves(@session, now) }
   @server_writes(far, now)
   far
 }
@@ -82,6 +86,24 @@ fn Conversation.take_welcome(edit self, near: ClientConnection, now: MonotonicTi
   @client_reads(near, @down.frames.size - 1, now)
 }
 
+fn Conversation.save_client(edit self, near: ClientConnection, now: MonotonicTime) {
+  proved require @is_client_ready(near, now)
+
+  claim @is_client_ready(near, now) and not @client.is_unsaved()
+  claim identical(self, Conversation { ..old self, client: @client })
+
+  if @client.is_unsaved() { @client_saves(now) }
+}
+
+fn Conversation.save_server(edit self, far: ServerConnection, now: MonotonicTime) {
+  proved require @is_server_ready(far, now)
+
+  claim @is_server_ready(far, now) and not @server.is_unsaved(@session)
+  claim identical(self, Conversation { ..old self, server: @server })
+
+  if @server.is_unsaved(@session) { @server_saves(@session, now) }
+}
+
 fn Conversation.carry_up(
   edit self,
   near: ClientConnection,
@@ -89,12 +111,18 @@ fn Conversation.carry_up(
   now: MonotonicTime,
 ) {
   proved require @is_client_ready(near, now) and @is_server_ready(far, now) and @up.missed() > 0
+  proved require not @client.is_unsaved()
 
   claim @is_client_ready(near, now) and @is_server_ready(far, now)
   claim @up.has_moved(old @up, frames: 1, delivered: 1)
   claim @down.has_moved(old @down, frames: 0, delivered: 0)
 
   @client_writes(near, now)
+
+  // The frame is the message that the server lacks.
+  prove @up.has_written_next(old @up, @down)
+  prove is_ready_after(@client.end(), @up.delivered.size + 1, now)
+    and near.is_attempt(@client.end().attempt)
   @server_reads(far, @up.frames[@up.frames.size - 1], now)
 }
 
@@ -105,12 +133,19 @@ fn Conversation.carry_down(
   now: MonotonicTime,
 ) {
   proved require @is_client_ready(near, now) and @is_server_ready(far, now) and @down.missed() > 0
+  proved require not @server.is_unsaved(@session)
 
   claim @is_client_ready(near, now) and @is_server_ready(far, now)
   claim @up.has_moved(old @up, frames: 0, delivered: 0)
   claim @down.has_moved(old @down, frames: 1, delivered: 1)
 
   @server_writes(far, now)
+
+  // The frame is the message that the client lacks.
+  prove @down.has_written_next(old @down, @up)
+  prove @server.end(@session) is some(end)
+    and is_ready_after(end, @down.delivered.size + 1, now)
+    and far.is_attempt(end.attempt)
   @client_reads(near, @down.frames.size - 1, now)
 }
 
@@ -168,7 +203,19 @@ spec fn Conversation.is_server_ready(self, far: ServerConnection, now: Monotonic
 
 // Whether an end is connected, and will next write the first message that the other lacks.
 spec fn is_ready(end: Endpoint, outgoing: Stream, now: MonotonicTime) -> Bool {
-  end.link is :up and end.now >= now and end.outbox.cursor == outgoing.delivered.size
+  is_ready_after(end, outgoing.delivered.size, now)
+}
+
+spec fn is_ready_after(end: Endpoint, count: Int, now: MonotonicTime) -> Bool {
+  end.link is :up and end.now >= now and end.outbox.cursor == count
+}
+
+// Whether all that's new since `before` is a frame with the next message to be delivered.
+spec fn Stream.has_written_next(self, before: Stream, opposite: Stream) -> Bool {
+  @has_moved(before, frames: 1, delivered: 0)
+    and @frames.last() is some(:message(number, _, count))
+    and number == @delivered.size + 1
+    and count == opposite.delivered.size
 }
 
 spec fn Stream.missed(self) -> Int { @sent.size - @delivered.size }

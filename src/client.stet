@@ -177,7 +177,7 @@ pub fn Client.save(edit self, now: MonotonicTime) -> List<u8> {
   spec wanted = expected.save(old @endpoint, now)
 
   claim identical(@endpoint, wanted.0) and Save.decode(result) == Save.client(wanted.1)
-  claim is_possible(wanted.1)
+  claim Save.decode(result) is some(:client(snapshot)) and is_possible(snapshot)
 
   @endpoint.advance(now)
   Save.client(@endpoint.save()).encode()
@@ -192,6 +192,8 @@ pub fn Client.status(self) -> Status {
 
   @endpoint.status()
 }
+
+internal fn Client.is_unsaved(self) -> Bool { @endpoint.keeping is :unsaved(_) }
 
 internal spec fn Client.end(self) -> Endpoint { @endpoint }
 

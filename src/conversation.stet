@@ -4,6 +4,7 @@
 // claims hold after any calls of those, in any order, at any times and on any connections. The
 // network keeps every frame that was written for the session, and a read picks any of them, so
 // frames may be lost, repeated and reordered. The Server's other sessions may do anything.
+// Either end may be saved. What happens when one is restored is in restarts.stet.
 
 part catching_up
 
@@ -12,6 +13,7 @@ import ./endpoint { Endpoint, Options }
 import ./expected
 import ./frames { Frame, Reason, SessionId }
 import ./outbox { Count, Message, Unconfirmed }
+import ./saves { Save }
 import ./server { Server, ServerConnection }
 
 // One direction, as the two applications and the network saw it.
@@ -166,6 +168,8 @@ pub fn Conversation.client_disconnects(edit self, connection: ClientConnection) 
 
 pub fn Conversation.client_closes(edit self, now: MonotonicTime) { @client.close(now) }
 
+pub fn Conversation.client_saves(edit self, now: MonotonicTime) { _ = @client.save(now) }
+
 pub fn Conversation.client_sends(edit self, body: Message, now: MonotonicTime) {
   if @up.is_over { return }
   _ = @client.send(body, now) catch _ { return }
@@ -230,6 +234,20 @@ pub fn Conversation.server_disconnects(edit self, connection: ServerConnection) 
 
 pub fn Conversation.server_closes(edit self, session: SessionId, now: MonotonicTime) {
   @server.close(session, now)
+}
+
+pub fn Conversation.server_saves(edit self, session: SessionId, now: MonotonicTime) {
+  _ = @server.save(session, now)
+}
+
+pub fn Conversation.server_restores_another(
+  edit self,
+  saved: [u8],
+  now: MonotonicTime,
+  away: Duration,
+) {
+  if Save.decode(saved) is some(:server(snapshot)) and snapshot.session == @session { return }
+  @server.restore(saved, now, away) catch _ {}
 }
 
 pub fn Conversation.server_sends(edit self, session: SessionId, body: Message, now: MonotonicTime) {

@@ -37,6 +37,8 @@ test "catching up replays what was lost, in both directions" {
   }
 
   talk.server_reads(far, :message(1, ['a'], 0), start)
+  if each(false, true) { talk.client_saves(start) }
+  if each(false, true) { talk.server_saves(session, start) }
   talk.catch_up(start + 1m)
   expect talk.up.frames[3..] == [:resume(session, 2, 0), :message(2, ['b'], 0)]
   expect talk.up.delivered == [['a'], ['b']] and talk.down.delivered == [['a'], ['b']]

@@ -158,6 +158,8 @@ pub type Endpoint {
       }
   }
 
+  claim if @keeping is :unsaved(handled) { handled <= @handled }
+
   // The outbox keeps to the budget that the user set.
   claim @outbox.budget == @options.budget
   claim every pub method { @options == old @options }
@@ -244,13 +246,13 @@ pub fn Endpoint.advance(edit self, now: MonotonicTime) {
   }
 
   latest = max(@now, now)
-  if @is_unused() { @heard_at = latest }
-  if @end is none and @silence_at(latest) >= @options.expire_after {
+  if @end is none and not @is_unused() and @silence_at(latest) >= @options.expire_after {
     @stop(:expired, is_from_peer: false)
   } else if latest - @quiet_since >= @options.drop_after {
     @drop_link(:silent)
   }
 
+  if @is_unused() { @heard_at = latest }
   @now = latest
 }
 

@@ -1,5 +1,5 @@
 // This file is only here for its proof that one good connection opens a session, however many
-// greetings or welcomes were lost before.
+// greetings or welcomes were lost before. A kept client is saved when it asks.
 
 import ./client { Client }
 import ./expected
@@ -17,7 +17,13 @@ pub fn open(edit client: Client, edit server: Server, fresh_id: SessionId, now: 
   claim client.end().outbox.log == (old client).end().outbox.log and client.end().outbox.cursor == 0
 
   near = client.connect(now)
-  :write(greeting) = client.next_output(near, now) else return
+  var output = client.next_output(near, now)
+  if output is :save {
+    _ = client.save(now)
+    output = client.next_output(near, now)
+  }
+
+  :write(greeting) = output else return
   accepted = server.accept(greeting, fresh_id, now) catch _ { return }
   :write(welcome) = server.next_output(accepted.connection, now) else return
   _ = client.receive(near, welcome, now)
