@@ -1,4 +1,5 @@
-// Runs a long conversation, a large replay, a stall and a crowd of sessions, and times each.
+// Runs a long conversation, a large replay, a stall, a crowd of sessions and restarts, and times
+// each.
 
 import resumable { Budget, Client, ClientConnection, Frame, Options, Server, ServerConnection }
 import resumable { SessionId }
@@ -7,8 +8,14 @@ type Link { at_client: ClientConnection, at_server: ServerConnection }
 
 fn over_the_wire(frame: Frame) -> Frame { Frame.decode(frame.encode()) else panic("a bad frame") }
 
-fn connect(edit client: Client, edit server: Server, now: MonotonicTime) -> Link {
+fn connect(
+  edit client: Client,
+  edit server: Server,
+  now: MonotonicTime,
+  is_kept: Bool = false,
+) -> Link {
   at_client = client.connect(now)
+  if is_kept { _ = client.save(now) }
   :write(greeting) = client.next_output(at_client, now) else panic("no greeting")
   fresh_id = SessionId { high: 0, low: u64(server.session_count()) }
   link = Link { at_client, at_server: server.accept(greeting, fresh_id, now).connection }
@@ -72,6 +79,41 @@ fn crowd(sessions: Size) {
   if returned != sessions or server.session_count() > 0 { panic("a session wasn't handed back") }
 }
 
+// Restarts a client whose budget is full, and then delivers what it held.
+fn restart_client(messages: Size) {
+  options = Options { budget: Budget { messages, bytes: messages * 100 } }
+  now = Clock.monotonic()
+  var client = Client(options), server = Server(), saved = List<u8>(), delivered = 0
+  _ = connect(edit client, edit server, now)
+  for serial in 0..messages { client.send(serial.zero_pad(100), now) }
+  timed("a save of {messages.with_commas()} messages", () => { saved = client.save(now) })
+  timed("restoring it", () => { client = Client.restore(saved, now, 1s, options) })
+
+  link = connect(edit client, edit server, now, is_kept: true)
+  _ = client.save(now)
+  while client.next_output(link.at_client, now) is :write(frame) {
+    body = server.receive(link.at_server, over_the_wire(frame), now) else panic("a repeat")
+    if body.to_int() != delivered { panic("a message is out of order") }
+    delivered += 1
+  }
+
+  if delivered != messages { panic("a message was lost in the restart") }
+}
+
+fn restart_server(sessions: Size) {
+  now = Clock.monotonic()
+  var server = Server(), restarted = Server()
+  for _ in 0..sessions {
+    var client = Client()
+    session = connect(edit client, edit server, now).at_server.session
+    server.send(session, "hello", now)
+    restarted.restore(server.save(session, now) else panic("no save"), now, 1m)
+  }
+
+  returned = restarted.take_endings(now + 4m).sum(((_, ending)) => ending.unconfirmed.size)
+  if returned != sessions { panic("a restored session wasn't handed back") }
+}
+
 fn timed<E>(title: Str, work: fn() fails E) fails E {
   start = Clock.monotonic()
   work()
@@ -83,4 +125,6 @@ fn main() {
   timed("1,000,000 messages held at once", () => converse(1, 1_000_000))
   timed("1 MiB, replayed until it stalls", () => stall())
   timed("200,000 sessions, from opening to expiry", () => crowd(200_000))
+  for messages in [10_000, 1_000_000] { restart_client(messages) }
+  timed("200,000 sessions, saved and restored", () => restart_server(200_000))
 }
