@@ -3,13 +3,13 @@
 ## Open questions about the spec
 - Should an ending wait for a save before it's handed back? Restoring undoes an ending that came
   after the save, so a message that it handed back as not written is held again, and can arrive.
-  `take_ending` and `take_endings` don't wait today, since the ticket holds back only frames. So rule
-  13 holds of an ending once it's in the latest save, or the program has saved its client again or
-  deleted the server's save. README.md says to do that before acting on an ending.
+  `take_ending` and `take_endings` don't wait today, since the ticket holds back only frames. So
+  rule 13 holds of an ending once it's in the latest save, or the program has saved its client again
+  or deleted the server's save. README.md says to do that before acting on an ending.
 
 ## Rules that must always hold
-1. Within a session, I get each message once, and in the order in which it was sent. Restoring a save
-   undoes the deliveries since, so I get those again.
+1. Within a session, I get each message once, and in the order in which it was sent. Restoring a
+   save undoes the deliveries since, so I get those again.
 2. A reconnection replays just what I missed.
 3. A resumption is refused, with the reason, if the peer needs a message that is no longer held or
    claims one that was never sent.
@@ -28,8 +28,8 @@
 11. If I'm killed at any moment and restore my latest save, the session goes on as after a broken
     connection. The peer gets each message once and in order, and each message in that save is
     confirmed, held or handed back.
-12. Once my session is kept, the peer never gets a message, or has one confirmed, that my latest save
-    lacks.
+12. Once my session is kept, the peer never gets a message, or has one confirmed, that my latest
+    save lacks.
 13. A message handed back as not written never arrives, even across restarts.
 
 ## Other rules that a user would notice
@@ -40,8 +40,8 @@
 - A restarted server says that it doesn't know a session until that has been restored.
 - A message that counts as written after a restore does so for every purpose. `send_evicting` may
   evict it, the peer may confirm it, and a resumption without it is behind.
-- A session that had ended when it was saved keeps its reason and its marks, however long the program
-  was away. It has no connection, so a farewell that it had yet to write is never written.
+- A session that had ended when it was saved keeps its reason and its marks, however long the
+  program was away. It has no connection, so a farewell that it had yet to write is never written.
 - The new budget has to fit even a save that has ended or is overdue. A session that has ended is
   still `in_use` until `take_endings` returns it.
 - The new `expire_after` decides whether a restored session is overdue, and when its run stalls.

@@ -2,7 +2,8 @@
 Keeps one conversation alive across broken connections. Each end counts what it has handled, and
 holds what the other hasn't confirmed, within a budget. On a new connection the two compare counts,
 displace the old one, and replay only the difference. If that can't be done, you're told why, and
-you get back every message whose fate is unknown.
+you get back every message whose fate is unknown. If you save a session, it outlives your program
+too.
 
 The package does no input or output and reads no clock. You carry its frames over anything that
 keeps them whole and in order, and loses none until it breaks, such as a WebSocket, or TCP with a
@@ -55,11 +56,15 @@ is `Clock.monotonic()`.
 | You're finished | `close(now)` | `close(session, now)` |
 | To learn of an end, and get messages back | `take_ending(now)`, after a hang-up and from time to time while offline | `take_endings(now)`, every few seconds. Nothing else frees a session |
 | To see counts and state | `status()` | `status(session)` |
+| To outlive the program | `save(now)` returns bytes to store | `save(session, now)`, or none if it's unknown |
+| The program starts again | `Client.restore(saved, now, away, options)` | `restore(saved, now, away)` returns the session's id |
 
-`next_output` returns one of three things:
+`next_output` returns one of four things:
 - `:write(frame)`: write `frame.encode()`, and ask again. The other end reads it with
   `Frame.decode`, and disconnects if that returns none. Frames come one at a time, so a replay goes
   no faster than your socket.
+- `:save`: save the session, store the bytes, and ask again. A session that you've never saved
+  doesn't ask.
 - `:wait_until(time)`: ask again then, or after the next call about this session.
 - `:hang_up(why)`: close the socket. A client calls `take_ending`, and connects again.
 
@@ -88,8 +93,104 @@ resumption is *behind* if the peer lacks a message that this end has written, an
 Those that are behind with the same count make a *run*, and only a higher count starts a new one.
 The session ends as `stalled` at a resumption that's both the fifth or later of its run, and this
 end's `expire_after` or more after the run's first. The peer is told, and both ends hand back their
-unconfirmed messages. Time alone never stalls a session, so a slow peer on a connection that stays up
-is left alone.
+unconfirmed messages. Time alone never stalls a session, so a slow peer on a connection that stays
+up is left alone.
+
+### Outliving a restart
+Here a phone is killed before it hears that its message arrived, and a variable stands in for its
+disk.
+
+```stet
+import local/resumable { Client, ClientConnection, Frame, Server }
+import uuid
+
+// The session and the program's own state are stored together, in one write.
+data Stored { session: List<u8>, next_order: Int }
+
+type Phone { client: Client, next_order: Int, disk: Stored }
+
+fn Phone.start(take disk: Stored, now: MonotonicTime, away: Duration) -> Phone {
+  Phone { client: Client.restore(disk.session, now, away), next_order: disk.next_order, disk }
+}
+
+fn Phone.order(edit self, now: MonotonicTime) {
+  @client.send("order {@next_order}", now)
+  @next_order += 1
+}
+
+fn Phone.next_frame(edit self, connection: ClientConnection, now: MonotonicTime) -> Frame? {
+  loop {
+    match @client.next_output(connection, now) {
+      :write(frame) => return frame
+      :save => @disk = Stored { session: @client.save(now), next_order: @next_order }
+      :wait_until(_) | :hang_up(_) => return none
+    }
+  }
+}
+
+// Makes a connection, and writes all that the phone has.
+fn talk(edit phone: Phone, edit server: Server, now: MonotonicTime) {
+  near = phone.client.connect(now)
+  greeting = phone.next_frame(near, now) else return
+  far = server.accept(greeting, uuid.v4(Random.bytes(16)), now).connection
+  while server.next_output(far, now) is :write(frame) { _ = phone.client.receive(near, frame, now) }
+  while phone.next_frame(near, now) is some(frame) {
+    if server.receive(far, frame, now) is some(body) { Console.print(body.utf8_lossy()) }
+  }
+}
+
+fn main() {
+  var client = Client(), server = Server(), now = Clock.monotonic()
+
+  // The session is kept from this first save on.
+  disk = Stored { session: client.save(now), next_order: 1 }
+  var phone = Phone { client, next_order: 1, disk }
+  phone.order(now)
+  talk(edit phone, edit server, now)
+
+  // The phone is killed, and starts again 10 seconds later with only its disk.
+  now += 10s
+  phone = Phone.start(phone.disk, now, away: 10s)
+  phone.order(now)
+  talk(edit phone, edit server, now)
+}
+```
+
+That prints `order 1` and `order 2`, once each.
+
+- **Store your own state together with each save,** in one write that happens whole or not at all,
+  such as `io.save`. A restore undoes whatever came after the save, even an ending. A message that
+  was delivered since is delivered again, and one that was queued since is gone, never having left.
+- **Store the bytes before any task writes for that session again,** even a refusal's farewell. The
+  session counts as saved once `save` returns, so if you can't store them, stop writing.
+- **Guard a save like its id,** which it contains, along with the held messages. It isn't encrypted,
+  and its checksum is against accidents, not attackers.
+- **Delete a server's save once you have its ending,** and save a client again once you have its
+  own. Do that before you act on the ending. Otherwise a restart can undo it, and then send a
+  message that was handed back as not written.
+- **Only the latest save may be restored, by one program at a time.** Nothing can check that. An
+  older save, or a second copy, can repeat or lose messages.
+- Restore a server's sessions before you accept connections, or their clients hear
+  `unknown_session`.
+
+From its first save on, a session is *kept*, as are that client's later sessions. The peer needn't
+be kept, or know. A kept session is *unsaved* after a message is queued or delivered, after a
+connection is made, accepted or welcomed, and after an ending. Until its next save, `:save` takes
+the place of any frame, and that frame stays due. A refusal's farewell can't wait, so it counts only
+the deliveries in the latest save. Each save has all the held messages, so queue a batch before you
+ask for output.
+
+A restored session is kept, has no connection, and takes the new client's or server's options. `now`
+is on the new clock. `away` is how long the program wasn't running, and counts as zero if it's
+negative. It adds to the peer's silence and to a run's age, as they stood at the save, and a session
+that's overdue is restored as expired. An idle session asks for no saves, so if you work out `away`
+from the time of the save, also save well within each `expire_after`. If the session had an id, and
+was connecting or connected when it was saved, all of its messages count as written.
+
+Restoring fails with a `RestoreError`, and changes nothing, for the first of these that applies:
+1. `:damaged`: the bytes are cut short, added to or altered, or are the other kind of end's save.
+2. `:in_use`: the server already has that session.
+3. `:over_budget`: its held messages don't fit the new budget.
 
 ## What's proved
 Of the calls that you make, on a `Client` and on each session of a `Server`:
@@ -105,26 +206,35 @@ Of the calls that you make, on a `Client` and on each session of a `Server`:
   greeting and its `disconnect` change nothing, though a call's `now` still counts. That holds
   across a client's sessions too.
 - **Nothing vanishes.** A message is let go only when it's confirmed or handed back by
-  `send_evicting`. An ending has exactly the rest, each marked with whether it was written. A session
-  is never overwritten, and is only forgotten by handing over its ending, once.
+  `send_evicting`. An ending has exactly the rest, each marked with whether it was written. A
+  session is never overwritten, and is only forgotten by handing over its ending, once.
 - **The budget** that you set is never exceeded, in any session. While the session lasts, `send`
   takes any message that fits, and `send_evicting` takes any that fits beside those that the
   connection has yet to write, evicting no more than it must.
 - **Expiry.** Each call that takes `now` expires its session exactly when the peer has been silent
   for `expire_after`, before it does anything else. A client's time starts with its first message or
   welcome, and only a connection on which it's welcomed puts that off. Until the session ends,
-  `status().expires_at` is that time. A session that has ended stays ended, and takes, writes and
-  delivers no more messages.
+  `status().expires_at` is that time. A session that has ended stays ended, unless you restore an
+  earlier save, and takes, writes and delivers no more messages.
 - **Keeping alive.** A connection is dropped as silent exactly at `drop_after`. One with no message
   to write pings halfway, and answers a ping or a delivery. `:wait_until` never sleeps past those
-  times or the expiry.
+  times or the expiry. While a session is unsaved, its ping or answer waits for the save.
+- **Saving.** A kept session becomes unsaved by just the changes listed above. It then writes
+  nothing, and asks for a save exactly when a frame is due. One that was never saved never asks. A
+  refusal counts the deliveries in the latest save, or all of them if the session isn't kept.
+- **Restoring.** A save reads back from its bytes, and is restored with its id, counts, messages,
+  attempts, run and any ending, and with the marks, silence and age given above. One that reads back
+  is refused only for the other kind of end, as `:in_use` or as `:over_budget`, and a refusal
+  changes nothing.
 - **Sessions are apart.** A call about one of a Server's sessions leaves the others as they were.
 - A frame reads back from its bytes.
 
-Those are claimed of one end in src/endpoint.stet, and src/expected.stet ties each call to them.
+Those are claimed of one end in src/endpoint.stet and src/saving.stet, and src/expected.stet ties
+each call to them.
 
 Of a Client and a Server together, for one session, however its frames are lost, repeated or
-reordered, and whatever the Server's other sessions do (src/conversation.stet):
+reordered, whenever either is saved, and whatever the Server's other sessions do, so long as this
+one isn't restored (src/conversation.stet):
 - **Once and in order.** In each direction, what's delivered is always the start of what was sent.
   No message counts as confirmed before it's delivered.
 - **Delivered or handed back.** Once a sender has its ending, each of its messages is one or the
@@ -135,11 +245,21 @@ reordered, and whatever the Server's other sessions do (src/conversation.stet):
   expired, no undelivered message was evicted, and neither end stalls at this resumption, then it
   succeeds and delivers every message, writing just those that were missed (src/catching_up.stet).
   If the client has yet to be welcomed, and hasn't ended or expired, then opening succeeds, with its
-  messages still queued (src/opening.stet).
+  messages still queued (src/opening.stet). A kept end has to be saved when it asks.
+
+Of two ends that may each be killed at any moment and restored from the latest save, with the
+program's own state (src/restarts.stet):
+- **Once and in order.** What's delivered is still always the start of what was sent. The sender
+  holds every message that it hasn't had confirmed or evicted.
+- **Nothing outruns a save.** No message leaves unless the sender's latest save has it, marked as
+  written. None is confirmed unless the receiver's latest save has its delivery.
+- **Not written means never delivered,** before or after any restart, unless one undoes that ending.
 
 ### Where the proofs stop
 - Those about both ends suppose that each reads only frames that the other wrote for this session,
   and that its id is never given to another. Your transport and your `fresh_id` have to see to that.
+- Those about restarts are of the ends inside a Client and a Server, for one session. Each save is
+  taken to be stored as it's made.
 - The good connection is one on which no time passes, and which carries all of the client's messages
   and then the server's.
 - The claims are about calls that return. The package can panic in the two checks below, in three
@@ -151,12 +271,17 @@ reordered, and whatever the Server's other sessions do (src/conversation.stet):
   overtake, with lost welcomes and a client's second session.
 - That a real message which no connection carries leads to a stall, from either end, and that the
   peer then learns why. tests/stalls.tests has examples, and tests/network.tests draws others.
+- That a restored session resumes and gets every message through. tests/kills.tests kills either end
+  at any moment over a bad network, and tests/restoring.tests has examples.
+- That a save which is cut short, added to or has a byte changed is `:damaged`. Its checksum is a
+  CRC-32, so wider damage goes unnoticed about once in 4 billion times.
 - That pings keep an idle session up between ends with different timeouts.
 - Tasks that race to resume one session, in tests/races.tests.
-- The bytes of each kind of frame, the default `Options`, the texts of errors, `session_count`, and
-  that a refusal's `farewell()` counts all that the server handled.
+- The bytes of each kind of frame and of a save, the default `Options`, the texts of errors,
+  `session_count`, and that `farewell()` carries its refusal's count.
 - Size, in test/large.stet. On one core, 2 to 3 million messages of 100 bytes a second go through
-  both ends, and `take_endings` looks through 200,000 sessions in 3 to 7 ms.
+  both ends, and `take_endings` looks through 200,000 sessions in 3 to 7 ms. Saving or restoring
+  10,000 such messages takes 1 to 2 ms.
 
 Checked at run time, by a panic: that `Options` are in range, and that `fresh_id` isn't in use.
 Nothing checks that an id wasn't used by a session that has since been forgotten.
