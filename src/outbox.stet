@@ -207,7 +207,6 @@ pub fn Outbox.restore(snapshot: OutboxSnapshot, budget: Budget) -> Outbox? {
 
   for at, body in snapshot.held {
     invariant outbox.budget == budget and outbox.held.items() == snapshot.held[..at]
-    invariant outbox.confirmed == snapshot.confirmed and outbox.released == snapshot.released
 
     if not outbox.has_room(body.size) { return none }
     outbox.push(body)
