@@ -1,11 +1,7 @@
 # Notes
 
 ## Open questions about the spec
-- Should an ending wait for a save before it's handed back? Restoring undoes an ending that came
-  after the save, so a message that it handed back as not written is held again, and can arrive.
-  `take_ending` and `take_endings` don't wait today, since the ticket holds back only frames. So
-  rule 13 holds of an ending once it's in the latest save, or the program has saved its client again
-  or deleted the server's save. README.md says to do that before acting on an ending.
+None.
 
 ## Rules that must always hold
 1. Within a session, I get each message once, and in the order in which it was sent. Restoring a
@@ -30,13 +26,16 @@
     confirmed, held or handed back.
 12. Once my session is kept, the peer never gets a message, or has one confirmed, that my latest
     save lacks.
-13. A message handed back as not written never arrives, even across restarts.
+13. A message handed back as not written never arrives, even across restarts, unless a restore
+    undoes the ending that handed it back.
 
 ## Other rules that a user would notice
 - Messages are numbered from 1 in each direction, and `send` returns the number. The peer has handled
   those up to `status().confirmed`.
 - A message is handled once `receive` has returned it. A program that must save a message first does
   so before it next writes to the connection.
+- An ending doesn't wait for a save. `take_ending` and `take_endings` hand it back even if the latest
+  save lacks it.
 - A restarted server says that it doesn't know a session until that has been restored.
 - A message that counts as written after a restore does so for every purpose. `send_evicting` may
   evict it, the peer may confirm it, and a resumption without it is behind.
