@@ -1,7 +1,14 @@
 # Notes
 
 ## Open questions about the spec
-None.
+- Should a budget be refused if the session already holds more than that? The ticket allows a smaller
+  one, but taking it would break rule 6, and evicting to fit could cost the session. So it fails as
+  `over_budget`, and can be set once enough has been confirmed.
+- Should a session's own budget outlive a restart? A restored session takes the new options, but a
+  budget lasts until the session ends, and rule 11 needs a save to fit when it's restored. So a save
+  has the budget that I set, and that outranks the new options' budget, whether larger or smaller.
+- Should setting a budget leave a kept session unsaved? It doesn't, since it isn't among the changes
+  that do, and the peer isn't told. So a restore undoes a budget that was set after the save.
 
 ## Rules that must always hold
 1. Within a session, I get each message once, and in the order in which it was sent. Restoring a
@@ -12,7 +19,8 @@ None.
 4. A displaced connection can't deliver anything more, and a late, older connection can't displace
    a newer one.
 5. No message of mine vanishes: the peer confirms it, or it's still held, or I get it back.
-6. A session never holds more than its budget.
+6. A session never holds more than its budget, which is the latest that I set for it, or else the
+   one in the options.
 7. A session expires when the peer has been silent for the time that I set, and not before. Once it
    has ended, it stays ended, unless I restore a save from before that.
 8. My peer never tells me that a session is over while it's still going at that end. A server that
@@ -28,6 +36,11 @@ None.
     save lacks.
 13. A message handed back as not written never arrives, even across restarts, unless a restore
     undoes the ending that handed it back.
+14. Setting one session's budget leaves every other session as it was.
+15. Setting a budget doesn't itself end a session, cost it its connection, or start or put off its
+    expiry.
+16. A budget lasts until I set another or the session ends, unless I restore a save from before I set
+    it. Each new session starts with the budget in the options.
 
 ## Other rules that a user would notice
 - Messages are numbered from 1 in each direction, and `send` returns the number. The peer has handled
@@ -41,8 +54,11 @@ None.
   evict it, the peer may confirm it, and a resumption without it is behind.
 - A session that had ended when it was saved keeps its reason and its marks, however long the
   program was away. It has no connection, so a farewell that it had yet to write is never written.
-- The new budget has to fit even a save that has ended or is overdue. A session that has ended is
-  still `in_use` until `take_endings` returns it.
+- A save with no budget of its own has to fit the new options' budget, even if it has ended or is
+  overdue. A session that has ended is still `in_use` until `take_endings` returns it.
+- A budget that I set is the session's own even if it equals the one in the options, so new options
+  don't change it at a restore.
+- A release that's older than `set_budget` refuses a save with a budget of its own as `damaged`.
 - The new `expire_after` decides whether a restored session is overdue, and when its run stalls.
 - A save leaves out evicted messages too.
 - If a transport silently loses a last message, that waits until the next message or connection.
