@@ -29,6 +29,7 @@ test "the status follows a session from start to end" {
     sent: 2,
     confirmed: 1,
     handled: 1,
+    budget: Budget {},
     held_messages: 1,
     held_bytes: 5,
     expires_at: at(2s + 5m),

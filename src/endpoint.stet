@@ -57,7 +57,8 @@ pub data Status {
   // How many of the peer's messages have been delivered.
   handled: Count,
 
-  // How much of the budget is in use.
+  // The session's budget, and how much of it is in use.
+  budget: Budget,
   held_messages: Size,
   held_bytes: Size,
 
@@ -702,9 +703,11 @@ pub fn Endpoint.status(self) -> Status {
   claim result.sent == @outbox.log.size
     and result.confirmed == @outbox.confirmed
     and result.handled == @handled
+    and result.budget == @outbox.budget
     and result.held_messages == held.size
     and result.held_bytes == held.sum(message => message.size)
 
+  claim result.held_messages <= result.budget.messages and result.held_bytes <= result.budget.bytes
   claim if @is_in_use() {
     result.expires_at == @heard_at + (@options.expire_after - @prior_silence)
   }
@@ -728,6 +731,7 @@ pub fn Endpoint.status(self) -> Status {
     sent: @outbox.accepted,
     confirmed: @outbox.confirmed,
     handled: @handled,
+    budget: @outbox.budget,
     held_messages: @outbox.held.size,
     held_bytes: @outbox.held_bytes,
     expires_at: @expires_at(),
