@@ -24,6 +24,7 @@ pub type Refusal = server.Refusal
 
 pub type Options = endpoint.Options
 pub type Budget = outbox.Budget
+pub type BudgetError = endpoint.BudgetError
 
 pub type Message = outbox.Message
 pub type Count = outbox.Count

@@ -1,9 +1,11 @@
 // The end of a session that makes the connections.
 
-import ./endpoint { Ending, Endpoint, Options, Output, SendError, Sent, Snapshot, Status }
+import ./endpoint {
+  BudgetError, Ending, Endpoint, Options, Output, SendError, Sent, Snapshot, Status,
+}
 import ./expected
 import ./frames { Frame, SessionId }
-import ./outbox { Count, Message }
+import ./outbox { Budget, Count, Message }
 import ./saves { RestoreError, Save }
 
 pub type Client { endpoint: Endpoint }
@@ -102,6 +104,18 @@ pub fn Client.send_evicting(edit self, body: [u8], now: MonotonicTime) -> Sent f
 
   @endpoint.advance(now)
   @endpoint.send_evicting(body)
+}
+
+// Gives this session a budget of its own, which has to fit what it holds. The next session starts
+// with the one in the options again.
+pub fn Client.set_budget(edit self, budget: Budget, now: MonotonicTime) fails BudgetError {
+  spec wanted = expected.set_budget(old @endpoint, budget, now)
+
+  claim identical(@endpoint, wanted.0)
+  claim if wanted.1 is some(error) { fails error } else { succeeds }
+
+  @endpoint.advance(now)
+  @endpoint.set_budget(budget)
 }
 
 // Takes a frame that was read from a connection, and returns the message to deliver, if any. From

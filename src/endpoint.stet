@@ -11,6 +11,7 @@ import ./runs { Resumption, RunSnapshot, Runs, has_stalled }
 
 // The two ends needn't agree on any of these.
 pub data Options {
+  // The budget that each session starts with.
   budget: Budget = Budget {},
 
   // A connection that's silent for this long is taken for dead. Halfway there, the peer is pinged.
@@ -34,6 +35,17 @@ pub SendError is Shown {
     match self {
       :full => "the session's budget is full until the peer confirms more messages"
       :too_large => "the message is larger than the session's whole budget"
+      :ended(reason) => reason.explanation
+    }
+  }
+}
+
+pub type BudgetError = over_budget | ended(Reason)
+
+pub BudgetError is Shown {
+  fn text(self) -> Text {
+    match self {
+      :over_budget => "the session holds more than that budget until the peer confirms messages"
       :ended(reason) => reason.explanation
     }
   }
@@ -85,6 +97,9 @@ pub type Endpoint {
   pub readonly attempt: Count = 0,
   pub readonly link: Link = :down(:disconnected),
   pub readonly end: End? = none,
+
+  // Whether the outbox's budget was set for this session, and didn't come from the options.
+  pub readonly has_own_budget: Bool = false,
 
   // How many of the peer's messages have been delivered.
   pub readonly handled: Count = 0,
@@ -161,9 +176,12 @@ pub type Endpoint {
 
   claim if @keeping is :unsaved(handled) { handled <= @handled }
 
-  // The outbox keeps to the budget that the user set.
-  claim @outbox.budget == @options.budget
+  // The outbox keeps to the budget in the options, until the user sets another.
+  claim @has_own_budget or @outbox.budget == @options.budget
   claim every pub method { @options == old @options }
+  claim every pub method except [set_budget] {
+    @outbox.budget == old @outbox.budget and @has_own_budget == old @has_own_budget
+  }
 
   // Each of these changes only in the methods whose own claims say how.
   claim every pub method except [advance] { @now == old @now }
@@ -388,6 +406,31 @@ pub fn Endpoint.send_evicting(edit self, body: [u8]) -> Sent fails SendError {
 fn Endpoint.check_sendable(self, body: [u8]) fails SendError {
   if @end is some(end) { fail :ended(end.reason) }
   if body.size > @outbox.budget.bytes { fail :too_large }
+}
+
+// A budget that's too small for what's held is refused, since evicting to fit could cost the
+// session its next resumption.
+pub fn Endpoint.set_budget(edit self, budget: Budget) fails BudgetError {
+  spec before = (old self).status()
+
+  claim if @end is some(end) {
+    fails :ended(end.reason)
+  } else if before.held_messages > budget.messages or before.held_bytes > budget.bytes {
+    fails :over_budget
+  } else {
+    succeeds and @has_own_budget and @status() == Status { ..before, budget }
+  }
+
+  // Nothing else changes, so it costs no message, connection or time, and the peer can't tell.
+  claim if succeeds {
+    identical(self, Endpoint { ..old self, outbox: @outbox, has_own_budget: true })
+  } else {
+    identical(self, old self)
+  }
+
+  if @end is some(end) { fail :ended(end.reason) }
+  if not @outbox.set_budget(budget) { fail :over_budget }
+  @has_own_budget = true
 }
 
 // Returns the frame's message, if it has one and it's the next to be delivered.
@@ -756,6 +799,7 @@ table reason_for(mismatch: Mismatch) -> Reason {
 // Whether this is an end that has sent and handled nothing, and starts its time at `now`.
 pub spec fn Endpoint.is_fresh(self, options: Options, now: MonotonicTime) -> Bool {
   @options == options
+    and not @has_own_budget
     and @end is none
     and @outbox.log.size == 0
     and @handled == 0
@@ -794,8 +838,8 @@ pub spec fn Endpoint.ends_as(self, ending: Ending) -> Bool {
 spec fn Endpoint.explains(self, error: SendError, size: Int) -> Bool {
   match error {
     :ended(reason) => @end is some(end) and end.reason == reason
-    :too_large => @end is none and size > @options.budget.bytes
-    :full => @end is none and size <= @options.budget.bytes
+    :too_large => @end is none and size > @outbox.budget.bytes
+    :full => @end is none and size <= @outbox.budget.bytes
   }
 }
 

@@ -5,9 +5,9 @@
 // Only claims use these functions. Each returns the end as it has to be afterward. Their own claims
 // say that the time can't be got around.
 
-import ./endpoint { Endpoint, Output, SendError, Sent, Snapshot }
+import ./endpoint { BudgetError, Endpoint, Output, SendError, Sent, Snapshot }
 import ./frames { Frame, Reason, SessionId }
-import ./outbox { Count, Message }
+import ./outbox { Budget, Count, Message }
 
 pub fn advance(take end: Endpoint, now: MonotonicTime) -> Endpoint {
   claim is_on_time(old end, result, now)
@@ -58,6 +58,20 @@ pub fn send_evicting(before: Endpoint, body: [u8], now: MonotonicTime) -> (Endpo
   var end = advance(before, now)
   sent = end.send_evicting(body) catch error { return (end, :refused(error)) }
   (end, :accepted(sent))
+}
+
+// Also returns the error, if the budget is refused.
+pub fn set_budget(
+  before: Endpoint,
+  budget: Budget,
+  now: MonotonicTime,
+) -> (Endpoint, BudgetError?) {
+  claim is_on_time(before, result.0, now)
+  claim is_over(before, now) == (result.1 is some(:ended(_)))
+
+  var end = advance(before, now)
+  end.set_budget(budget) catch error { return (end, error) }
+  (end, none)
 }
 
 pub fn receive(

@@ -81,6 +81,15 @@ pub spec fn Outbox.is_restored(self, snapshot: OutboxSnapshot) -> Bool {
 
 pub fn Outbox.new(budget: Budget) -> Outbox { Outbox { budget } }
 
+// Returns false if it already holds more than that.
+pub fn Outbox.set_budget(edit self, budget: Budget) -> Bool {
+  claim identical(self, if result { Outbox { ..old self, budget } } else { old self })
+
+  if @held.size > budget.messages or @held_bytes > budget.bytes { return false }
+  @budget = budget
+  true
+}
+
 pub fn Outbox.has_room(self, size: Size) -> Bool {
   @held.size < @budget.messages and @held_bytes + size <= @budget.bytes
 }

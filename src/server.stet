@@ -1,9 +1,9 @@
 // The end that takes connections, for any number of sessions.
 
-import ./endpoint { Ending, Endpoint, Options, Output, SendError, Sent, Status }
+import ./endpoint { BudgetError, Ending, Endpoint, Options, Output, SendError, Sent, Status }
 import ./expected
 import ./frames { Frame, Reason, SessionId }
-import ./outbox { Count, Message }
+import ./outbox { Budget, Count, Message }
 import ./saves { RestoreError, Save }
 
 pub type Server { options: Options, sessions: Map<SessionId, Endpoint> = Map() }
@@ -34,7 +34,7 @@ pub Refusal is Shown {
 
 pub fn Refusal.farewell(self) -> Frame { :end(@reason, @handled) }
 
-// Each session gets these options, and so a budget of its own.
+// Each session gets these options. The budget is for each one, and isn't shared among them.
 pub fn Server.new(options: Options = Options {}) -> Server {
   claim result.options == options and result.sessions.size == 0
 
@@ -152,6 +152,22 @@ pub fn Server.send_evicting(edit self, session: SessionId, body: [u8], now: Mono
   edit endpoint = @sessions.get(session) else fail :ended(:unknown_session)
   endpoint.advance(now)
   endpoint.send_evicting(body)
+}
+
+// Gives one session a budget of its own, which has to fit what it holds.
+pub fn Server.set_budget(edit self, session: SessionId, budget: Budget, now: MonotonicTime)
+    fails BudgetError {
+  claim if (old @sessions).get(session) is some(before) {
+    (end, refused) = expected.set_budget(before, budget, now)
+    @has_replaced(old self, session, end)
+      and if refused is some(error) { fails error } else { succeeds }
+  } else {
+    fails :ended(:unknown_session) and identical(self, old self)
+  }
+
+  edit endpoint = @sessions.get(session) else fail :ended(:unknown_session)
+  endpoint.advance(now)
+  endpoint.set_budget(budget)
 }
 
 // Takes a frame that was read from a connection, and returns the message to deliver, if any. From

@@ -1,7 +1,7 @@
-// A client and a server with a connection between them, for the tests of saving and restoring.
+// A client and a server with a connection between them, for the tests of saves and budgets.
 
 import resumable { Client, ClientConnection, Frame, Message, Output, Server, ServerConnection }
-import resumable { Ending, Options, SessionId, Status }
+import resumable { Budget, Ending, Options, Sent, SessionId, Status }
 
 pub const session = SessionId { high: 0, low: 1 }
 pub const spare = SessionId { high: 0, low: 2 }
@@ -42,6 +42,20 @@ pub fn Pair.send(edit self, side: Side, body: Str) -> ignorable Size {
   match side {
     :client => @client.send(body, @now)
     :server => @server.send(session, body, @now)
+  }
+}
+
+pub fn Pair.send_evicting(edit self, side: Side, body: Str) -> Sent {
+  match side {
+    :client => @client.send_evicting(body, @now)
+    :server => @server.send_evicting(session, body, @now)
+  }
+}
+
+pub fn Pair.set_budget(edit self, side: Side, budget: Budget) {
+  match side {
+    :client => @client.set_budget(budget, @now)
+    :server => @server.set_budget(session, budget, @now)
   }
 }
 

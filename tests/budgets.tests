@@ -1,0 +1,132 @@
+// One session is given a budget of its own.
+
+import resumable { Budget, BudgetError, Client, Options, Server, SessionId, Unconfirmed }
+import ./pair { Pair, Side, at, session, spare }
+
+fn budget(messages: Size, bytes: Size) -> Budget { Budget { messages, bytes } }
+
+test "a client can have more room before it has a connection" {
+  var pair = Pair()
+  pair.client = Client(Options { budget: budget(2, 100) })
+  expect pair.client.status().budget == budget(2, 100)
+  for body in ["A", "B"] { pair.send(:client, body) }
+  expect pair.send(:client, "C") fails :full
+  pair.set_budget(:client, budget(3, 100))
+  expect pair.client.status().budget == budget(3, 100)
+  expect pair.send(:client, "C") == 3
+  expect pair.send(:client, "D") fails :full
+
+  pair.resume()
+  for letter in "ABC".bytes { expect pair.carry(:client) == [letter] }
+  expect pair.output(:client) is :wait_until(_)
+  expect pair.client.status().budget == budget(3, 100)
+}
+
+test "a server's other sessions, and its later ones, have the budget in the options" {
+  later = SessionId { high: 0, low: 3 }
+  body = "x".repeat(11)
+  var server = Server(Options { budget: budget(10, 10) })
+  for id in [session, spare] {
+    _ = server.accept(:open, id, at(0s))
+    expect server.send(id, body, at(0s)) fails :too_large
+  }
+
+  server.set_budget(session, budget(10, 20), at(0s))
+  expect server.send(session, body, at(0s)) == 1
+  expect server.send(session, body, at(0s)) fails :full
+  expect server.send(session, "x".repeat(21), at(0s)) fails :too_large
+
+  _ = server.accept(:open, later, at(0s))
+  for id in [spare, later] {
+    expect server.send(id, body, at(0s)) fails :too_large
+    expect server.status(id)?.budget == budget(10, 10)
+  }
+}
+
+test "a smaller budget decides what's full, and what's evicted" {
+  side = each(Side.all)
+  var pair = Pair()
+  for body in ["A", "B", "C"] { pair.send(side, body) }
+  for writer in [side, side, side.peer()] { _ = pair.carry(writer) }
+  _ = pair.output(side)
+
+  pair.set_budget(side, budget(2, 100))
+  expect pair.send(side, "D") == 4
+  expect pair.send(side, "E") fails :full
+  expect pair.send_evicting(side, "x".repeat(101)) fails :too_large
+  sent = pair.send_evicting(side, "E")
+  expect sent.number == 5
+  expect sent.evicted == [Unconfirmed { number: 3, body: ['C'], was_written: true }]
+}
+
+test "a budget outlasts a connection, but not its session" {
+  var pair = Pair(Options { budget: budget(2, 100) })
+  pair.set_budget(:client, budget(5, 100))
+  pair.set_budget(:client, budget(4, 50))
+  pair.disconnect(:client)
+  pair.resume()
+  expect pair.client.status().budget == budget(4, 50)
+
+  pair.close(:client)
+  expect pair.set_budget(:client, budget(5, 100)) fails :ended(:closed)
+  expect pair.take_ending(:client)?.reason == :closed
+  expect pair.client.status().budget == budget(2, 100)
+  for body in ["A", "B"] { pair.send(:client, body) }
+  expect pair.send(:client, "C") fails :full
+}
+
+test "setting a budget doesn't put off the expiry, and time passes first" {
+  var pair = Pair()
+  pair.now = at(299s)
+  pair.set_budget(:server, budget(5, 100))
+  expect pair.status(:server).expires_at == at(300s)
+  pair.now = at(300s)
+  expect pair.set_budget(:server, budget(6, 100)) fails :ended(:expired)
+  expect pair.status(:server).budget == budget(5, 100)
+  expect pair.take_ending(:server)?.reason == :expired
+  expect pair.set_budget(:server, budget(6, 100)) fails :ended(:unknown_session)
+}
+
+test "setting a budget keeps the connection, and tells the peer nothing" {
+  side = each(Side.all)
+  var pair = Pair()
+  expect pair.output(side) == :wait_until(at(15s))
+  pair.now = at(10s)
+  pair.set_budget(side, budget(5, 100))
+  expect pair.status(side).state == :connected
+  expect pair.output(side) == :wait_until(at(15s))
+}
+
+test "setting a budget doesn't start a client's time to expire" {
+  var client = Client()
+  client.set_budget(budget(5, 100), at(0s))
+  expect client.take_ending(at(1h)) is none
+  expect client.status().budget == budget(5, 100)
+}
+
+test "a budget is refused while the session holds more than that" {
+  side = each(Side.all)
+  small = each(budget(1, 100), budget(100, 3))
+  var pair = Pair()
+  for body in ["AA", "BB"] { pair.send(side, body) }
+  _ = pair.carry(side)
+  pair.set_budget(side, budget(2, 4))
+
+  before = pair.status(side)
+  expect pair.set_budget(side, small) fails :over_budget
+  expect pair.status(side) == before
+  _ = pair.carry(side.peer())
+  pair.set_budget(side, small)
+  expect pair.status(side).budget == small
+}
+
+test "an ending comes before over_budget" {
+  side = each(Side.all)
+  var pair = Pair()
+  pair.send(side, "A")
+  pair.now = at(5m)
+  expect pair.set_budget(side, budget(1, 0)) fails :ended(:expired)
+}
+
+expect BudgetError.over_budget.text().contains("holds more than that budget")
+expect BudgetError.ended(:closed).text() == "the session was closed"
