@@ -59,6 +59,7 @@
 - A budget that I set is the session's own even if it equals the one in the options, so new options
   don't change it at a restore.
 - A release that's older than `set_budget` refuses a save with a budget of its own as `damaged`.
+  Other saves keep their bytes.
 - The new `expire_after` decides whether a restored session is overdue, and when its run stalls.
 - A save leaves out evicted messages too.
 - If a transport silently loses a last message, that waits until the next message or connection.

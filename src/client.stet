@@ -6,7 +6,7 @@ import ./endpoint {
 import ./expected
 import ./frames { Frame, SessionId }
 import ./outbox { Budget, Count, Message }
-import ./saves { RestoreError, Save }
+import ./saves { RestoreError }
 
 pub type Client { endpoint: Endpoint }
   // Every session has the options that the user set.
@@ -47,9 +47,9 @@ pub fn Client.restore(
   away: Duration,
   options: Options = Options {},
 ) -> Client fails RestoreError {
-  claim if Save.decode(saved) is some(:client(snapshot)) and is_possible(snapshot) {
-    if snapshot.outbox.fits(options.budget) {
-      succeeds and result.endpoint.is_restored(snapshot, options, now, away)
+  claim if saves.decode_client(saved) is some((snapshot, own_budget)) and is_possible(snapshot) {
+    if snapshot.outbox.fits(own_budget else options.budget) {
+      succeeds and result.endpoint.is_restored(snapshot, own_budget, options, now, away)
     } else {
       fails :over_budget
     }
@@ -57,9 +57,10 @@ pub fn Client.restore(
     fails :damaged
   }
 
-  some(:client(snapshot)) = Save.decode(saved) else fail :damaged
+  (snapshot, own_budget) = saves.decode_client(saved) else fail :damaged
   if not is_possible(snapshot) { fail :damaged }
-  Client { endpoint: Endpoint.restore(snapshot, options, now, away) else fail :over_budget }
+  endpoint = Endpoint.restore(snapshot, own_budget, options, now, away) else fail :over_budget
+  Client { endpoint }
 }
 
 // No client writes or handles a message before its first welcome.
@@ -190,11 +191,13 @@ pub fn Client.take_ending(edit self, now: MonotonicTime) -> Ending? {
 pub fn Client.save(edit self, now: MonotonicTime) -> List<u8> {
   spec wanted = expected.save(old @endpoint, now)
 
-  claim identical(@endpoint, wanted.0) and Save.decode(result) == Save.client(wanted.1)
-  claim Save.decode(result) is some(:client(snapshot)) and is_possible(snapshot)
+  claim identical(@endpoint, wanted.0)
+  claim saves.decode_client(result) == (wanted.1, @endpoint.own_budget())
+  claim saves.decode_client(result) is some((snapshot, _)) and is_possible(snapshot)
 
   @endpoint.advance(now)
-  Save.client(@endpoint.save()).encode()
+  snapshot = @endpoint.save()
+  saves.encode_client(snapshot, @endpoint.own_budget())
 }
 
 // Returns none until the server has welcomed this client.

@@ -1,6 +1,7 @@
 import sim
 import tasks
 import ./outbox { Budget, Unconfirmed }
+import ./saves { Save }
 
 const session = SessionId { high: 1, low: 2 }
 

@@ -13,7 +13,7 @@ import ./endpoint { Endpoint, Options }
 import ./expected
 import ./frames { Frame, Reason, SessionId }
 import ./outbox { Count, Message, Unconfirmed }
-import ./saves { Save }
+import ./saves
 import ./server { Server, ServerConnection }
 
 // One direction, as the two applications and the network saw it.
@@ -246,7 +246,7 @@ pub fn Conversation.server_restores_another(
   now: MonotonicTime,
   away: Duration,
 ) {
-  if Save.decode(saved) is some(:server(snapshot)) and snapshot.session == @session { return }
+  if saves.decode_server(saved) is some((snapshot, _)) and snapshot.session == @session { return }
   @server.restore(saved, now, away) catch _ {}
 }
 

@@ -418,7 +418,7 @@ pub fn Endpoint.set_budget(edit self, budget: Budget) fails BudgetError {
   } else if before.held_messages > budget.messages or before.held_bytes > budget.bytes {
     fails :over_budget
   } else {
-    succeeds and @has_own_budget and @status() == Status { ..before, budget }
+    succeeds and @own_budget() == budget and @status() == Status { ..before, budget }
   }
 
   // Nothing else changes, so it costs no message, connection or time, and the peer can't tell.
@@ -799,7 +799,8 @@ table reason_for(mismatch: Mismatch) -> Reason {
 // Whether this is an end that has sent and handled nothing, and starts its time at `now`.
 pub spec fn Endpoint.is_fresh(self, options: Options, now: MonotonicTime) -> Bool {
   @options == options
-    and not @has_own_budget
+    and @own_budget() is none
+    and @outbox.budget == options.budget
     and @end is none
     and @outbox.log.size == 0
     and @handled == 0

@@ -7,12 +7,12 @@
 
 import ./endpoint { End, Endpoint, Options, Snapshot }
 import ./frames { Frame, SessionId }
-import ./outbox { Count, Message, Unconfirmed }
+import ./outbox { Budget, Count, Message, Unconfirmed }
 
 // Anything that can happen to an end, besides sending, frames and restarts.
 pub type Event = advance(MonotonicTime) | dial | disconnect(Count) | close | save
 
-type Program { end: Endpoint, save: Snapshot? = none }
+type Program { end: Endpoint, save: Snapshot? = none, saved_budget: Budget? = none }
   claim if @save is some(save) { is_behind(save, @end) } else { @end.keeping is :not_kept }
   claim if @end.link is :up | :welcoming(_) { @end.session is not none }
 
@@ -97,7 +97,10 @@ fn Program.undergo(edit self, event: Event) {
     :dial => @end.dial()
     :disconnect(attempt) => @end.disconnect(attempt)
     :close => @end.close()
-    :save => @save = @end.save()
+    :save => {
+      @save = @end.save()
+      @saved_budget = @end.own_budget()
+    }
   }
 }
 
@@ -126,7 +129,7 @@ fn Program.accept(edit self, greeting: Frame) -> Frame? {
 // Returns the save that it restored, if it had one that fits.
 fn Program.restart(edit self, options: Options, now: MonotonicTime, away: Duration) -> Snapshot? {
   save = copy try @save
-  @end = try Endpoint.restore(save, options, now, away)
+  @end = try Endpoint.restore(save, @saved_budget, options, now, away)
   save
 }
 

@@ -1,7 +1,7 @@
 import codec
 import ./endpoint { End }
 import ./frames { SessionId }
-import ./outbox { OutboxSnapshot }
+import ./outbox { Budget, OutboxSnapshot }
 import ./runs { RunSnapshot }
 
 const example = Snapshot {
@@ -21,8 +21,15 @@ const example = Snapshot {
   silence: 1s,
 }
 
+const small = Budget { messages: 3, bytes: 100 }
+
 test "a save reads back, but not if it's cut short, added to or altered" (at: u16, flip: u8) {
-  save = each(Save.client(example), Save.server(example))
+  save = each(
+    Save.client(example),
+    Save.server(example),
+    Save.client_with_budget(example, small),
+    Save.server_with_budget(example, small),
+  )
   var encoded = save.encode()
   expect Save.decode(encoded) == save
   expect Save.decode(encoded[..at % encoded.size]) is none
@@ -35,3 +42,11 @@ test "a save reads back, but not if it's cut short, added to or altered" (at: u1
 expect codec.hex(Save.client(example).encode())
   == "c18c1387241fff26385b07648d64a88f189d82fc7dbaa601c02bbb1a40420f0483dd6545e4fcfa"
     + "1a80969805020362010286ff09802aae570fa0fab239d10809056341614162416306071f02939b"
+
+expect codec.hex(encode_client(example, small))
+  == "c29b3887241fff26385b07648d64a88f189d82fc7dbaa601c02bbb1a40420f0483dd6545e4fcfa1a809698"
+    + "05020362010286ff09802aae570fa0fab239d108090563416141624163060782b645b5b503186412632e98"
+
+// A session with no budget of its own is saved as it was before there were any.
+expect encode_client(example, none) == Save.client(example).encode()
+expect encode_server(example, none) == Save.server(example).encode()

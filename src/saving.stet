@@ -33,6 +33,9 @@ pub fn Endpoint.save(edit self) -> Snapshot {
   claim result.outbox
     == @outbox.snapshot(@session is not none and @status().state is :connecting | :connected)
 
+  // Whatever budgets were set, a program with the same options has room to restore the save.
+  claim result.outbox.fits(@own_budget() else @options.budget)
+
   @keeping = :saved
   may_write = @session is not none and @link is not :down(_) | :leaving(_)
 
@@ -47,17 +50,23 @@ pub fn Endpoint.save(edit self) -> Snapshot {
   }
 }
 
+// This is saved beside the snapshot, whose messages may not fit the budget in the options.
+pub fn Endpoint.own_budget(self) -> Budget? {
+  if @has_own_budget { @outbox.budget } else { none }
+}
+
 // Returns none if the snapshot's messages don't fit the budget.
 pub fn Endpoint.restore(
   snapshot: Snapshot,
+  own_budget: Budget?,
   options: Options,
   now: MonotonicTime,
   away: Duration,
 ) -> Endpoint? {
-  claim (result is not none) == snapshot.outbox.fits(options.budget)
-  claim if result is some(end) { end.is_restored(snapshot, options, now, away) }
+  claim (result is not none) == snapshot.outbox.fits(own_budget else options.budget)
+  claim if result is some(end) { end.is_restored(snapshot, own_budget, options, now, away) }
 
-  outbox = try Outbox.restore(snapshot.outbox, options.budget)
+  outbox = try Outbox.restore(snapshot.outbox, own_budget else options.budget)
   time_away = max(away, 0s)
   has_started = snapshot.session is not none or outbox.accepted > 0
   silence = if has_started { snapshot.silence + time_away } else { 0s }
@@ -71,6 +80,7 @@ pub fn Endpoint.restore(
     attempt: snapshot.attempt,
     link: :down(if end is none { :disconnected } else { :session_ended }),
     end,
+    has_own_budget: own_budget is not none,
     handled: snapshot.handled,
     now,
     heard_at: now,
@@ -95,6 +105,7 @@ pub fn Endpoint.handled_for_good(self) -> Count {
 pub spec fn Endpoint.is_restored(
   self,
   snapshot: Snapshot,
+  own_budget: Budget?,
   options: Options,
   now: MonotonicTime,
   away: Duration,
@@ -107,6 +118,8 @@ pub spec fn Endpoint.is_restored(
     and @attempt == snapshot.attempt
     and @handled == snapshot.handled
     and @outbox.is_restored(snapshot.outbox)
+    and @outbox.budget == (own_budget else options.budget)
+    and @own_budget() == own_budget
     and @runs.is_restored(snapshot.run, now, passed)
     and @now == now
     and @heard_at == now

@@ -4,7 +4,7 @@ import ./endpoint { BudgetError, Ending, Endpoint, Options, Output, SendError, S
 import ./expected
 import ./frames { Frame, Reason, SessionId }
 import ./outbox { Budget, Count, Message }
-import ./saves { RestoreError, Save }
+import ./saves { RestoreError }
 
 pub type Server { options: Options, sessions: Map<SessionId, Endpoint> = Map() }
   // Every session has the options that the user set, and is kept under its own id.
@@ -305,14 +305,15 @@ pub fn Server.save(edit self, session: SessionId, now: MonotonicTime) -> List<u8
     (end, snapshot) = expected.save(before, now)
     @has_replaced(old self, session, end)
       and result is some(saved)
-      and Save.decode(saved) == Save.server(snapshot)
+      and saves.decode_server(saved) == (snapshot, end.own_budget())
   } else {
     result is none and identical(self, old self)
   }
 
   edit endpoint = try @sessions.get(session)
   endpoint.advance(now)
-  Save.server(endpoint.save()).encode()
+  snapshot = endpoint.save()
+  saves.encode_server(snapshot, endpoint.own_budget())
 }
 
 // Puts a session back from its latest save, with no connection, and returns its id. `now` is on the
@@ -323,16 +324,17 @@ pub fn Server.restore(
   now: MonotonicTime,
   away: Duration,
 ) -> ignorable SessionId fails RestoreError {
-  claim if Save.decode(saved) is some(:server(snapshot)) and snapshot.session is some(session) {
+  claim if saves.decode_server(saved) is some((snapshot, own_budget))
+      and snapshot.session is some(session) {
     if (old @sessions).has(session) {
       fails :in_use
-    } else if not snapshot.outbox.fits(@options.budget) {
+    } else if not snapshot.outbox.fits(own_budget else @options.budget) {
       fails :over_budget
     } else {
       succeeds
         and result == session
         and @sessions.get(session) is some(end)
-        and end.is_restored(snapshot, @options, now, away)
+        and end.is_restored(snapshot, own_budget, @options, now, away)
         and @has_replaced(old self, session, end)
     }
   } else {
@@ -341,10 +343,10 @@ pub fn Server.restore(
 
   claim if fails { identical(self, old self) }
 
-  some(:server(snapshot)) = Save.decode(saved) else fail :damaged
+  (snapshot, own_budget) = saves.decode_server(saved) else fail :damaged
   session = snapshot.session else fail :damaged
   if @sessions.has(session) { fail :in_use }
-  endpoint = Endpoint.restore(snapshot, @options, now, away) else fail :over_budget
+  endpoint = Endpoint.restore(snapshot, own_budget, @options, now, away) else fail :over_budget
   @sessions[session] = endpoint
   session
 }

@@ -130,3 +130,61 @@ test "an ending comes before over_budget" {
 
 expect BudgetError.over_budget.text().contains("holds more than that budget")
 expect BudgetError.ended(:closed).text() == "the session was closed"
+
+test "a session that has outgrown the options' budget is restored with its own" {
+  side = each(Side.all)
+  options = Options { budget: budget(2, 100) }
+  var pair = Pair(options)
+  pair.set_budget(side, budget(3, 100))
+  for body in ["A", "B", "C"] { pair.send(side, body) }
+  for _ in 0..2 {
+    saved = pair.save(side)
+    pair.restart(side, saved, 0s, options)
+    expect pair.status(side).budget == budget(3, 100)
+  }
+
+  pair.resume()
+  pair.save(side)
+  for letter in "ABC".bytes { expect pair.carry(side) == [letter] }
+}
+
+test "such a session hands back its messages if it's over, and the next has the new options" {
+  side = each(Side.all)
+  var pair = Pair(Options { budget: budget(2, 100) })
+  pair.set_budget(side, budget(3, 100))
+  for body in ["A", "B", "C"] { pair.send(side, body) }
+  if each(false, true) { pair.close(side) }
+  saved = pair.save(side)
+  pair.restart(side, saved, 1h, Options { budget: budget(1, 10) })
+  expect pair.take_ending(side)?.unconfirmed.size == 3
+  if side is :server { _ = pair.server.accept(:open, session, pair.now) }
+  expect pair.status(side).budget == budget(1, 10)
+}
+
+test "new options change a restored session's budget only if none was set" {
+  side = each(Side.all)
+  (own, restored) = each(
+    (budget(1, 10), budget(1, 10)),
+    (budget(2, 100), budget(2, 100)),  // It's the same as in the old options.
+    (budget(1, 0), budget(9, 900)),    // It's refused.
+  )
+
+  var pair = Pair(Options { budget: budget(2, 100) })
+  pair.send(side, "A")
+  pair.set_budget(side, own) catch :over_budget {}
+  saved = pair.save(side)
+  pair.restart(side, saved, 0s, Options { budget: budget(9, 900) })
+  expect pair.status(side).budget == restored
+}
+
+test "setting a budget asks for no save, so a restore can undo it" {
+  side = each(Side.all)
+  var pair = Pair()
+  pair.set_budget(side, budget(5, 100))
+  pair.send(side, "A")
+  saved = pair.save(side)
+  pair.set_budget(side, budget(1, 1))
+  expect pair.output(side) == :write(:message(1, ['A'], 0))
+  pair.restart(side, saved)
+  expect pair.status(side).budget == budget(5, 100)
+}
