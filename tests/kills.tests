@@ -15,6 +15,7 @@ type Record {
   delivered: List<Message> = [],
   returned: List<Unconfirmed> = [],
   reason: Reason? = none,
+  budget: Budget = options.budget,
 }
 
 // A program that has its ending has no more use for a save, and stores only its record.
@@ -41,6 +42,9 @@ type World {
 
   // Every message that was ever delivered, even if a kill undid that.
   arrived: List<Message> = [],
+
+  // The most messages that any restored session has held.
+  most_restored: Size = 0,
 }
 
 fn World.program(self, side: Side) -> edit Program { @programs[Int(side)] }
@@ -55,7 +59,11 @@ fn World.save(edit self, side: Side) {
 
 fn World.kill(edit self, side: Side, away: Duration) {
   Disk { saved, record } = copy @program(side).disk else return
-  if record.reason is none { @pair.restart(side, saved, away, options) }
+  if record.reason is none {
+    @pair.restart(side, saved, away, options)
+    @most_restored = max(@most_restored, @pair.status(side).held_messages)
+  }
+
   @program(side).record = record
   @program(side).kills += 1
   for edit wire in @wires {
@@ -79,6 +87,32 @@ fn World.send(edit self, side: Side, may_evict: Bool) {
   }
 
   @program(side).record.sent.push(copy body.bytes)
+}
+
+fn World.set_budget(edit self, side: Side, budget: Budget) {
+  if @is_over(side) { return }
+  before = @pair.status(side)
+  fits = before.held_messages <= budget.messages and before.held_bytes <= budget.bytes
+  @pair.set_budget(side, budget) catch error {
+    expect match error {
+      :over_budget => not fits
+      :ended(reason) => @pair.status(side).state == :ended(reason)
+    }
+
+    return
+  }
+
+  @program(side).record.budget = budget
+}
+
+fn World.expect_recorded_budgets(self) {
+  for side in Side.all {
+    if @is_over(side) { continue }
+    status = @pair.status(side)
+    budget = @program(side).record.budget
+    expect status.budget == budget
+    expect status.held_messages <= budget.messages and status.held_bytes <= budget.bytes
+  }
 }
 
 fn World.connect(edit self) {
@@ -184,18 +218,29 @@ fn World.take_step(edit self, edit rng: random.Rng, is_gentle: Bool) {
 }
 
 // Runs a bad network with kills, and then gives the ends one good connection.
-fn run(seed: u64, is_gentle: Bool) -> World {
+fn run(seed: u64, is_gentle: Bool, sets_budgets: Bool = false) -> World {
   var rng = random.new(seed), world = World { pair: Pair(options) }
   world.wires.push(Wire { near: world.pair.near, far: world.pair.far, is_greeted: true })
 
-  for _ in 0..400 { world.take_step(edit rng, is_gentle) }
+  for _ in 0..400 {
+    if sets_budgets and rng.below(12) == 0 {
+      budget = Budget { messages: 1 + rng.below(20), bytes: rng.below(60) }
+      world.set_budget(Side.all[rng.below(2)], budget)
+    }
+
+    world.take_step(edit rng, is_gentle)
+    world.expect_recorded_budgets()
+  }
+
   world.connect()
-  world.exchange(world.wires.size - 1, 30)
+
+  // Kept ends take turns, so it's a round for each message, and each end may hold 14 more.
+  world.exchange(world.wires.size - 1, if sets_budgets { 30 + 2 * 14 } else { 30 })
   world
 }
 
 test "however often its ends are killed, a session gets every message through" (seed: u64) {
-  world = run(seed, is_gentle: true)
+  world = run(seed, is_gentle: true, sets_budgets: each(false, true))
   for side in Side.all {
     expect world.pair.status(side).state == :connected
     expect world.pair.status(side).held_messages == 0
@@ -204,7 +249,7 @@ test "however often its ends are killed, a session gets every message through" (
 }
 
 test "whatever happens, each message is delivered for good or handed back" (seed: u64) {
-  var world = run(seed, is_gentle: false)
+  var world = run(seed, is_gentle: false, sets_budgets: each(false, true))
   world.pair.now += 1h
   for side in Side.all { world.take_ending(side) }
 
@@ -232,4 +277,9 @@ test "the kills undo deliveries, and some messages come back as not written" {
       program.kills > 0 and program.record.returned.any(back => not back.was_written)
     })
   })
+}
+
+test "some sessions are restored with more than the options' budget" {
+  worlds = List.filled_by(30, seed => run(u64(seed), is_gentle: true, sets_budgets: true))
+  expect worlds.any(world => world.most_restored > options.budget.messages)
 }
