@@ -12,7 +12,7 @@ import ./client { Client, ClientConnection }
 import ./endpoint { Endpoint, Options }
 import ./expected
 import ./frames { Frame, Reason, SessionId }
-import ./outbox { Count, Message, Unconfirmed }
+import ./outbox { Budget, Count, Message, Unconfirmed }
 import ./saves
 import ./server { Server, ServerConnection }
 
@@ -170,6 +170,10 @@ pub fn Conversation.client_closes(edit self, now: MonotonicTime) { @client.close
 
 pub fn Conversation.client_saves(edit self, now: MonotonicTime) { _ = @client.save(now) }
 
+pub fn Conversation.client_sets_budget(edit self, budget: Budget, now: MonotonicTime) {
+  @client.set_budget(budget, now) catch _ {}
+}
+
 pub fn Conversation.client_sends(edit self, body: Message, now: MonotonicTime) {
   if @up.is_over { return }
   _ = @client.send(body, now) catch _ { return }
@@ -248,6 +252,15 @@ pub fn Conversation.server_restores_another(
 ) {
   if saves.decode_server(saved) is some((snapshot, _)) and snapshot.session == @session { return }
   @server.restore(saved, now, away) catch _ {}
+}
+
+pub fn Conversation.server_sets_budget(
+  edit self,
+  session: SessionId,
+  budget: Budget,
+  now: MonotonicTime,
+) {
+  @server.set_budget(session, budget, now) catch _ {}
 }
 
 pub fn Conversation.server_sends(edit self, session: SessionId, body: Message, now: MonotonicTime) {

@@ -2,12 +2,12 @@
 
 import ./endpoint { Endpoint, Options }
 import ./frames { Frame, SessionId }
-import ./outbox { Count, Message }
+import ./outbox { Budget, Count, Message }
 
 pub type Role = client | server
 
 // Anything that can happen to an end, besides sending and frames.
-pub type Event = advance(MonotonicTime) | dial | disconnect(Count) | close
+pub type Event = advance(MonotonicTime) | dial | disconnect(Count) | close | set_budget(Budget)
 
 // The network keeps every frame that was ever written, and a read picks any of them, on any
 // connection. So frames may be lost, repeated and reordered.
@@ -98,6 +98,7 @@ fn undergo(edit end: Endpoint, event: Event) {
     :dial => end.dial()
     :disconnect(attempt) => end.disconnect(attempt)
     :close => end.close()
+    :set_budget(budget) => end.set_budget(budget) catch _ {}
   }
 }
 

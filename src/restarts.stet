@@ -10,11 +10,18 @@ import ./frames { Frame, SessionId }
 import ./outbox { Budget, Count, Message, Unconfirmed }
 
 // Anything that can happen to an end, besides sending, frames and restarts.
-pub type Event = advance(MonotonicTime) | dial | disconnect(Count) | close | save
+pub type Event =
+  | advance(MonotonicTime)
+  | dial
+  | disconnect(Count)
+  | close
+  | set_budget(Budget)
+  | save
 
 type Program { end: Endpoint, save: Snapshot? = none, saved_budget: Budget? = none }
   claim if @save is some(save) { is_behind(save, @end) } else { @end.keeping is :not_kept }
   claim if @end.link is :up | :welcoming(_) { @end.session is not none }
+  claim if @save is some(save) { save.outbox.fits(@saved_budget else @end.options.budget) }
 
 // While an end is saved, its save has each message that it could write, marked as written.
 spec fn is_behind(save: Snapshot, end: Endpoint) -> Bool {
@@ -97,6 +104,7 @@ fn Program.undergo(edit self, event: Event) {
     :dial => @end.dial()
     :disconnect(attempt) => @end.disconnect(attempt)
     :close => @end.close()
+    :set_budget(budget) => @end.set_budget(budget) catch _ {}
     :save => {
       @save = @end.save()
       @saved_budget = @end.own_budget()
@@ -128,6 +136,9 @@ fn Program.accept(edit self, greeting: Frame) -> Frame? {
 
 // Returns the save that it restored, if it had one that fits.
 fn Program.restart(edit self, options: Options, now: MonotonicTime, away: Duration) -> Snapshot? {
+  // No budget that's set, before the save or after it, can lock a program out of its own save.
+  claim if old @save is not none and options == old @end.options { result is not none }
+
   save = copy try @save
   @end = try Endpoint.restore(save, @saved_budget, options, now, away)
   save
