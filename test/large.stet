@@ -1,5 +1,5 @@
-// Runs a long conversation, a large replay, a stall, a crowd of sessions and restarts, and times
-// each.
+// Runs a long conversation, a large replay, a stall, a crowd of sessions, restarts and changes of
+// budget, and times each.
 
 import resumable { Budget, Client, ClientConnection, Frame, Options, Server, ServerConnection }
 import resumable { SessionId }
@@ -114,6 +114,37 @@ fn restart_server(sessions: Size) {
   if returned != sessions { panic("a restored session wasn't handed back") }
 }
 
+// Raises a client's budget for each message, and restarts it with the default options.
+fn outgrow(messages: Size) {
+  now = Clock.monotonic()
+  var client = Client()
+  for count in 1..=messages {
+    client.set_budget(Budget { messages: count, bytes: count * 100 }, now)
+    client.send(count.zero_pad(100), now)
+  }
+
+  status = Client.restore(client.save(now), now, 1s).status()
+  if status.held_messages != messages { panic("a message was lost in the restart") }
+  if status.budget != client.status().budget { panic("the budget was lost in the restart") }
+}
+
+// Gives every other session the largest budget that there is, and restarts the server.
+fn favor_half(sessions: Size) {
+  now = Clock.monotonic()
+  largest = Budget { messages: 1 << 56, bytes: 1 << 56 }
+  var server = Server(), restarted = Server()
+  for serial in 0..sessions {
+    session = SessionId { high: 0, low: u64(serial) }
+    is_favored = serial % 2 == 0
+    _ = server.accept(:open, session, now)
+    if is_favored { server.set_budget(session, largest, now) }
+    _ = server.send_evicting(session, "hello", now)
+    restarted.restore(server.save(session, now) else panic("no save"), now, 1s)
+    wanted = if is_favored { largest } else { Budget {} }
+    if restarted.status(session)?.budget != wanted { panic("a session has the wrong budget") }
+  }
+}
+
 fn timed<E>(title: Str, work: fn() fails E) fails E {
   start = Clock.monotonic()
   work()
@@ -127,4 +158,6 @@ fn main() {
   timed("200,000 sessions, from opening to expiry", () => crowd(200_000))
   for messages in [10_000, 1_000_000] { restart_client(messages) }
   timed("200,000 sessions, saved and restored", () => restart_server(200_000))
+  timed("1,000,000 messages, each with a larger budget", () => outgrow(1_000_000))
+  timed("200,000 sessions, half with their own budget", () => favor_half(200_000))
 }
