@@ -55,7 +55,8 @@ is `Clock.monotonic()`.
 | A connection breaks | `disconnect(connection)` | The same |
 | You're finished | `close(now)` | `close(session, now)` |
 | To learn of an end, and get messages back | `take_ending(now)`, after a hang-up and from time to time while offline | `take_endings(now)`, every few seconds. Nothing else frees a session |
-| To see counts and state | `status()` | `status(session)` |
+| To give one session more or less room | `set_budget(budget, now)` | `set_budget(session, budget, now)` |
+| To see counts, state and budget | `status()` | `status(session)` |
 | To outlive the program | `save(now)` returns bytes to store | `save(session, now)`, or none if it's unknown |
 | The program starts again | `Client.restore(saved, now, away, options)` | `restore(saved, now, away)` returns the session's id |
 
@@ -70,7 +71,7 @@ is `Clock.monotonic()`.
 
 | `Options` | Default | Meaning |
 |-|-|-|
-| `budget` | 10,000 messages and 1 MiB | What each session may hold at this end. When it's full, `send` fails with `:full`. `send_evicting` hands back the oldest written messages to make room, and the session then can't resume if the peer missed one |
+| `budget` | 10,000 messages and 1 MiB | What each session may hold at this end, until you set its own. When it's full, `send` fails with `:full`. `send_evicting` hands back the oldest written messages to make room, and the session then can't resume if the peer missed one |
 | `drop_after` | 30s | A connection that's silent this long is hung up. The peer is pinged halfway. Allow time for your largest frame to cross |
 | `expire_after` | 5m | A session expires when nothing has come from the peer for this long. It can't be less than `drop_after`. It's also the least time in which a session can stall |
 
@@ -82,6 +83,24 @@ who may open sessions. **Whoever knows a session's id can resume it,** so make i
 the example does, and keep them out of logs. To tie a session to a user, check the id in a `:resume`
 frame before `accept`. Tasks that share a Client or a Server do so through a port, as in
 tests/races.tests.
+
+### A session's own budget
+To keep strangers on a small budget, put that in the options, and give more to one who signs in:
+
+```stet
+server.set_budget(session, Budget { messages: 50_000, bytes: 64 << 20 }, now)
+```
+
+It applies at once, needs no connection, and lasts until you set another or the session ends. Each
+new session starts with the budget in the options. The peer isn't told, and the session's connection
+and expiry stay as they were. It fails with a `BudgetError`, and keeps the old budget, for the first
+of these that applies:
+1. `:ended(reason)`: the session has ended or is unknown, as for `send`.
+2. `:over_budget`: the session holds more messages or bytes than that. Nothing is evicted, so try
+   again once the peer has confirmed enough. `status` shows what's held.
+
+A save has the session's own budget, if you've set one, and it's restored with that whatever the new
+options say. Setting a budget doesn't ask for a save, so save afterward if a restart mustn't undo it.
 
 ### A message that can't get across
 A message that can't cross within `drop_after` is handed back, and has to be sent in smaller pieces.
@@ -180,8 +199,10 @@ the place of any frame, and that frame stays due. A refusal's farewell can't wai
 the deliveries in the latest save. Each save has all the held messages, so queue a batch before you
 ask for output.
 
-A restored session is kept, has no connection, and takes the new client's or server's options. `now`
-is on the new clock. `away` is how long the program wasn't running, and counts as zero if it's
+A restored session is kept, has no connection, and takes the new client's or server's options,
+except for any budget of its own that's in the save.
+
+`now` is on the new clock. `away` is how long the program wasn't running, and counts as zero if it's
 negative. It adds to the peer's silence and to a run's age, as they stood at the save, and a session
 that's overdue is restored as expired. An idle session asks for no saves, so if you work out `away`
 from the time of the save, also save well within each `expire_after`. If the session had an id, and
@@ -190,7 +211,7 @@ was connecting or connected when it was saved, all of its messages count as writ
 Restoring fails with a `RestoreError`, and changes nothing, for the first of these that applies:
 1. `:damaged`: the bytes are cut short, added to or altered, or are the other kind of end's save.
 2. `:in_use`: the server already has that session.
-3. `:over_budget`: its held messages don't fit the new budget.
+3. `:over_budget`: it has no budget of its own, and its held messages don't fit the new options'.
 
 ## What's proved
 Of the calls that you make, on a `Client` and on each session of a `Server`:
@@ -208,9 +229,13 @@ Of the calls that you make, on a `Client` and on each session of a `Server`:
 - **Nothing vanishes.** A message is let go only when it's confirmed or handed back by
   `send_evicting`. An ending has exactly the rest, each marked with whether it was written. A
   session is never overwritten, and is only forgotten by handing over its ending, once.
-- **The budget** that you set is never exceeded, in any session. While the session lasts, `send`
+- **The budget** that `status` shows is never exceeded, in any session. While the session lasts, `send`
   takes any message that fits, and `send_evicting` takes any that fits beside those that the
   connection has yet to write, evicting no more than it must.
+- **Setting a budget.** A new session has the budget in the options, and only `set_budget` changes
+  it. Once time has passed, that succeeds exactly when the session hasn't ended and what it holds
+  fits. It changes nothing but that session's budget, and if it fails, it gives the right reason and
+  changes nothing.
 - **Expiry.** Each call that takes `now` expires its session exactly when the peer has been silent
   for `expire_after`, before it does anything else. A client's time starts with its first message or
   welcome, and only a connection on which it's welcomed puts that off. Until the session ends,
@@ -223,9 +248,9 @@ Of the calls that you make, on a `Client` and on each session of a `Server`:
   nothing, and asks for a save exactly when a frame is due. One that was never saved never asks. A
   refusal counts the deliveries in the latest save, or all of them if the session isn't kept.
 - **Restoring.** A save reads back from its bytes, and is restored with its id, counts, messages,
-  attempts, run and any ending, and with the marks, silence and age given above. One that reads back
-  is refused only for the other kind of end, as `:in_use` or as `:over_budget`, and a refusal
-  changes nothing.
+  attempts, run and any ending, and with the budget, marks, silence and age given above. One that
+  reads back is refused only for the other kind of end, as `:in_use` or as `:over_budget`, and a
+  refusal changes nothing. With the same options it's never `:over_budget`, whatever budgets you set.
 - **Sessions are apart.** A call about one of a Server's sessions leaves the others as they were.
 - A frame reads back from its bytes.
 
@@ -233,8 +258,8 @@ Those are claimed of one end in src/endpoint.stet and src/saving.stet, and src/e
 each call to them.
 
 Of a Client and a Server together, for one session, however its frames are lost, repeated or
-reordered, whenever either is saved, and whatever the Server's other sessions do, so long as this
-one isn't restored (src/conversation.stet):
+reordered, whenever either is saved or given a budget, and whatever the Server's other sessions do,
+so long as this one isn't restored (src/conversation.stet):
 - **Once and in order.** In each direction, what's delivered is always the start of what was sent.
   No message counts as confirmed before it's delivered.
 - **Delivered or handed back.** Once a sender has its ending, each of its messages is one or the
@@ -272,7 +297,8 @@ program's own state (src/restarts.stet):
 - That a real message which no connection carries leads to a stall, from either end, and that the
   peer then learns why. tests/stalls.tests has examples, and tests/network.tests draws others.
 - That a restored session resumes and gets every message through. tests/kills.tests kills either end
-  at any moment over a bad network, and tests/restoring.tests has examples.
+  at any moment over a bad network, with and without changes of budget. tests/restoring.tests and
+  tests/budgets.tests have examples.
 - That a save which is cut short, added to or has a byte changed is `:damaged`. Its checksum is a
   CRC-32, so wider damage goes unnoticed about once in 4 billion times.
 - That pings keep an idle session up between ends with different timeouts.
