@@ -233,9 +233,9 @@ Of the calls that you make, on a `Client` and on each session of a `Server`:
   takes any message that fits, and `send_evicting` takes any that fits beside those that the
   connection has yet to write, evicting no more than it must.
 - **Setting a budget.** A new session has the budget in the options, and only `set_budget` changes
-  it. Once time has passed, that succeeds exactly when the session hasn't ended and what it holds
-  fits. It changes nothing but that session's budget, and if it fails, it gives the right reason and
-  changes nothing.
+  it. That succeeds exactly when the session hasn't ended or expired, and what it holds fits the new
+  budget. Otherwise it gives the right reason, and the old budget stays. Nothing else changes,
+  though the call's `now` still counts.
 - **Expiry.** Each call that takes `now` expires its session exactly when the peer has been silent
   for `expire_after`, before it does anything else. A client's time starts with its first message or
   welcome, and only a connection on which it's welcomed puts that off. Until the session ends,
@@ -245,8 +245,8 @@ Of the calls that you make, on a `Client` and on each session of a `Server`:
   to write pings halfway, and answers a ping or a delivery. `:wait_until` never sleeps past those
   times or the expiry. While a session is unsaved, its ping or answer waits for the save.
 - **Saving.** A kept session becomes unsaved by just the changes listed above. It then writes
-  nothing, and asks for a save exactly when a frame is due. One that was never saved never asks. A
-  refusal counts the deliveries in the latest save, or all of them if the session isn't kept.
+  nothing, and asks for a save whenever a frame is due. Its refusals count the deliveries in its
+  latest save. A session that was never saved never asks for a save.
 - **Restoring.** A save reads back from its bytes, and is restored with its id, counts, messages,
   attempts, run and any ending, and with the budget, marks, silence and age given above. One that
   reads back is refused only for the other kind of end, as `:in_use` or as `:over_budget`, and a
@@ -281,14 +281,20 @@ program's own state (src/restarts.stet):
 - **Not written means never delivered,** before or after any restart, unless one undoes that ending.
 
 ### Where the proofs stop
-- Those about both ends suppose that each reads only frames that the other wrote for this session,
-  and that its id is never given to another. Your transport and your `fresh_id` have to see to that.
+- The rules for one end hold from one restore to the next. A restore drops any message that was
+  queued after the save, and undoes any budget set since. Don't use a connection from before it,
+  which can be taken for a new one.
+- After a restore, "written" includes the messages that only count as written. One that never left
+  can then be evicted, confirmed by a peer that lies, or handed back as written.
+- The proofs about both ends suppose that each reads only frames that the other wrote for this
+  session, and that its id is never given to another. Your transport and your `fresh_id` have to see
+  to that.
 - Those about restarts are of the ends inside a Client and a Server, for one session. Each save is
   taken to be stored as it's made.
 - The good connection is one on which no time passes, and which carries all of the client's messages
   and then the server's.
-- The claims are about calls that return. The package can panic in the two checks below, in three
-  checks of its own state, and if a count passes 2^56.
+- The claims are about calls that return. The package can panic in the checks at the end of this
+  page, in three checks of its own state, and if a count passes 2^56.
 
 ## What's only tested
 - That messages get through on a session's first connection, and when the two directions interleave
@@ -301,6 +307,9 @@ program's own state (src/restarts.stet):
   tests/budgets.tests have examples.
 - That a save which is cut short, added to or has a byte changed is `:damaged`. Its checksum is a
   CRC-32, so wider damage goes unnoticed about once in 4 billion times.
+- That a refusal counts every delivery if the session isn't kept. It's proved never to count too
+  many.
+- That an unsaved session asks for no save while no frame is due.
 - That pings keep an idle session up between ends with different timeouts.
 - Tasks that race to resume one session, in tests/races.tests.
 - The bytes of each kind of frame and of a save, the default `Options`, the texts of errors,
@@ -309,5 +318,6 @@ program's own state (src/restarts.stet):
   both ends, and `take_endings` looks through 200,000 sessions in 3 to 7 ms. Saving or restoring
   10,000 such messages takes 1 to 2 ms.
 
-Checked at run time, by a panic: that `Options` are in range, and that `fresh_id` isn't in use.
-Nothing checks that an id wasn't used by a session that has since been forgotten.
+Checked at run time, by a panic: that a `Budget` allows at least one message, that `drop_after` is
+above zero and no more than `expire_after`, and that `fresh_id` isn't in use. Nothing checks that an
+id wasn't used by a session that has since been forgotten.
