@@ -60,3 +60,63 @@ I read each sentence against its claims, and corrected these:
 - "Only `set_budget` changes it", "Nothing vanishes", "Displacing" and "never written" didn't say
   what a restore does to them.
 - The list of panics left out a budget of 0 messages.
+
+## 2027-01-06, again, at 6e67b23
+**No bug found.** I looked where the review above didn't: timing, hostile input, earlier releases,
+memory, and following README.md to the letter. I didn't check again what README.md calls proved.
+
+### What I tried
+All from other projects that import the package:
+- 20,000 runs over simulated links with delay and limited speed. The two ends had different timeouts
+  and budgets, and each woke only for a frame, a send or its `:wait_until`. In half of the runs,
+  connections died silently. All 21 million messages arrived once and in order, over 121,000
+  resumptions. In the runs where no connection died, neither end ever hung up.
+- 20 million damaged frames, 2 MB runs of each byte, 200,000 runs against a peer that sends any frame
+  with counts up to 2^56, and altered saves with a correct checksum. Messages held frames and saves.
+  Nothing panicked, and a bystander's session never changed.
+- Earlier releases. Before `set_budget` (9a3486d) and before saves (a1a7def), those 20,000 runs write
+  the same frames at the same times. Against 9a3486d, 167,000 saves with no budget of their own have
+  the same bytes, and the median times of three large runs are within 6%.
+- A million sessions with ids in each of four patterns, half of them expiring at the same instant
+  (0.4 s), and 2 million evicting sends with a million messages held (0.1 s). With that many held, an
+  evicting send that's refused as `full` can take 4 ms.
+
+### For the owner to decide
+I saw each of these, and the worst come first. The numbers go on from the list above.
+
+9. **A kill just after an ending loses the messages that it handed back.** README.md says to save a
+   client, or delete a server's save, before acting on the ending. A client expired with one message
+   that never left. I took its ending, saved and restored it, and it had no message and no ending.
+   Should README.md say to store the ending's messages in that same write?
+10. **Moving to a small budget for strangers can cost existing sessions.** A server with the defaults
+    saved a session with 11 messages. All were then confirmed, which asks for no save. Restarted with
+    options of 10/1,000, `restore` failed as `over_budget`, `set_budget` failed as `unknown_session`,
+    and the client's session ended. An hour's `away` was `over_budget` too, so nothing was handed back.
+    Should `restore` take a budget, or README.md say to set each one and save before that change?
+11. **Following README.md's rule for `:hang_up` can reconnect for ever.** It says that a client "calls
+    `take_ending`, and connects again", whatever the reason. With a task for each connection, the
+    displaced one then displaces its successor, and so on. One change of network, with dials of 200 ms,
+    made 18,000 connections in an hour, though messages still arrived. Where each was displaced before
+    its greeting, the session expired. Should that rule leave out `:displaced`?
+12. **A session keeps its memory after its budget is lowered.** I raised 1,000 sessions to
+    50,000/64 MiB, queued 50,000 one-byte messages in each, had them all confirmed, and set 10/1,000
+    again. All held nothing, yet the program grew to 1.5 GB. It stayed within 14 MB if I ended each
+    session in turn. Should lowering a budget give that back?
+13. **Going back a release loses every session whose budget was ever set.** 9a3486d refused such a save
+    as `damaged`, even after I'd set the default budget again. NOTES.md says so, but README.md doesn't,
+    and no call returns a session to the options' budget.
+14. **Raising `drop_after` at one end may not let a slow message through.** A client's message took
+    40s to cross. With 2m at either end and 30s at the other, the session stalled at 330s. With 2m at
+    both, it arrived. Should "Allow time for your largest frame to cross" say "at both ends"?
+15. **A lost farewell can make a delivered message look undelivered.** A server delivered a message
+    and closed the session, and its farewell was lost. Resuming 1s later, the client heard `closed`,
+    and got nothing back. If `take_endings` had run in between, it heard `unknown_session`, and got the
+    message back, so it might send it twice. Should a server remember an ending's count for a while?
+
+Five other gaps are as README.md, NOTES.md or a comment warns:
+- A last message that the transport silently lost was still waiting after a day, while connected.
+- A client that was idle but connected for 10 minutes was restored as expired, with `away` counted
+  from its save.
+- A client that resumed before the server's `restore` lost its session.
+- A session with a budget of 10/10 was delivered a message of 100 MiB, since a budget is only for sends.
+- One Client took another's connection for its own, and delivered its message.
