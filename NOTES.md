@@ -1,14 +1,7 @@
 # Notes
 
 ## Open questions about the spec
-- Should a budget be refused if the session already holds more than that? The ticket allows a smaller
-  one, but taking it would break rule 6, and evicting to fit could cost the session. So it fails as
-  `over_budget`, and can be set once enough has been confirmed.
-- Should a session's own budget outlive a restart? A restored session takes the new options, but a
-  budget lasts until the session ends, and rule 11 needs a save to fit when it's restored. So a save
-  has the budget that I set, and that outranks the new options' budget, whether larger or smaller.
-- Should setting a budget leave a kept session unsaved? It doesn't, since it isn't among the changes
-  that do, and the peer isn't told. So a restore undoes a budget that was set after the save.
+None.
 
 ## Rules that must always hold
 1. Within a session, I get each message once, and in the order in which it was sent. Restoring a
@@ -56,6 +49,8 @@
   program was away. It has no connection, so a farewell that it had yet to write is never written.
 - A save with no budget of its own has to fit the new options' budget, even if it has ended or is
   overdue. A session that has ended is still `in_use` until `take_endings` returns it.
+- A budget that's less than the session holds is refused, and nothing is evicted to fit it. A saved
+  budget outranks the new options', whether larger or smaller. Setting one doesn't ask for a save.
 - A budget that I set is the session's own even if it equals the one in the options, so new options
   don't change it at a restore.
 - A release that's older than `set_budget` refuses a save with a budget of its own as `damaged`.
