@@ -1,5 +1,6 @@
 // A program follows README.md's steps for messages that are handed back, and is killed among them.
 
+import random
 import resumable { Budget, Frame, Message, Options, Server, SessionId, Unconfirmed }
 import ./pair { Pair, Side, at, session }
 
@@ -32,6 +33,10 @@ type Program {
   // What no kill undoes.
   acted_on: List<Unconfirmed> = [],
   arrived: List<Message> = [],
+
+  // The messages that a kill would undo, and all that were ever in a stored save.
+  unstored: List<Message> = [],
+  ever_stored: List<Message> = [],
 }
 
 fn Program.store(edit self) {
@@ -41,6 +46,7 @@ fn Program.store(edit self) {
   }
 
   @disk = Stored { save, at: @pair.now }
+  @ever_stored += replace(edit @unstored, [])
 }
 
 fn Program.get_back(edit self, messages: [Unconfirmed]) {
@@ -69,6 +75,7 @@ fn Program.kill(edit self, options: Options = Options {}) {
   }
 
   @in_hand = []
+  @unstored = []
   @steps = Deque()
 }
 
@@ -142,4 +149,65 @@ test "so is an evicted message" {
 
   program.finish()
   expect program.acted_on.has(Unconfirmed { number: 1, body: ['A'], was_written: true })
+}
+
+fn Program.send(edit self, body: Str, may_evict: Bool) {
+  if may_evict {
+    sent = match @side {
+      :client => @pair.client.send_evicting(body, @pair.now) catch _ { return }
+      :server => @pair.server.send_evicting(session, body, @pair.now) catch _ { return }
+    }
+
+    if not sent.evicted.is_empty() { @get_back(sent.evicted) }
+  } else {
+    _ = @pair.send(@side, body) catch _ { return }
+  }
+
+  @unstored.push(copy body.bytes)
+}
+
+// The small budget makes evictions likely.
+const small = Options { budget: Budget { messages: 3 } }
+
+// Other work, such as a save that the session asks for, can come between any two steps.
+fn run(side: Side, seed: u64) -> Program {
+  var rng = random.new(seed), program = Program { side, pair: Pair(small) }
+  program.store()
+
+  for serial in 0..100 {
+    match rng.below(100) {
+      0..=29 => program.send("{serial}", may_evict: rng.below(3) > 0)
+      30..=44 => _ = program.next_frame(side)
+      45..=52 => program.talk(frames: rng.below(4))
+      53..=72 => program.take_steps(1)
+      73..=78 => program.store()
+      79..=86 => program.kill(small)
+      87..=94 => program.take_ending()
+      95..=98 => program.pair.now += rng.below(400) * 1s
+      else => program.pair.close(Side.all[rng.below(2)])
+    }
+  }
+
+  program.kill(small)
+  program.finish()
+  program
+}
+
+test "each message that was ever in a stored save arrives, or is acted on" (seed: u64) {
+  program = run(each(Side.all), seed)
+  for body in program.ever_stored {
+    expect program.arrived.has(body) or program.acted_on.any(back => back.body == body)
+  }
+
+  for back in program.acted_on {
+    expect back.was_written or not program.arrived.has(back.body)
+  }
+}
+
+test "in some runs messages arrive, and others come back both written and not" {
+  side = each(Side.all)
+  expect List.filled_by(30, seed => run(side, u64(seed))).any(program => {
+    marks = program.acted_on.map(back => back.was_written)
+    program.arrived.size > 0 and marks.has(true) and marks.has(false)
+  })
 }
