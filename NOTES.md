@@ -34,6 +34,8 @@ None.
     expiry.
 16. A budget lasts until I set another or the session ends, unless I restore a save from before I set
     it. Each new session starts with the budget in the options.
+17. If I follow README.md, any message that was ever in a stored save is confirmed, still held, or
+    mine to act on, wherever I'm killed.
 
 ## Other rules that a user would notice
 - Messages are numbered from 1 in each direction, and `send` returns the number. The peer has handled

@@ -120,28 +120,46 @@ Here a phone is killed before it hears that its message arrived, and a variable 
 disk.
 
 ```stet
-import local/resumable { Client, ClientConnection, Frame, Server }
+import local/resumable { Client, ClientConnection, Frame, Server, Unconfirmed }
 import uuid
 
 // The session and the program's own state are stored together, in one write.
-data Stored { session: List<u8>, next_order: Int }
+data Own { next_order: Int = 1, handed_back: List<Unconfirmed> = [] }
+data Stored { session: List<u8>, own: Own }
 
-type Phone { client: Client, next_order: Int, disk: Stored }
+type Phone { client: Client, own: Own, disk: Stored }
 
 fn Phone.start(take disk: Stored, now: MonotonicTime, away: Duration) -> Phone {
-  Phone { client: Client.restore(disk.session, now, away), next_order: disk.next_order, disk }
+  Phone { client: Client.restore(disk.session, now, away), own: disk.own, disk }
+}
+
+fn Phone.store(edit self, now: MonotonicTime) {
+  @disk = Stored { session: @client.save(now), own: @own }
 }
 
 fn Phone.order(edit self, now: MonotonicTime) {
-  @client.send("order {@next_order}", now)
-  @next_order += 1
+  @client.send("order {@own.next_order}", now)
+  @own.next_order += 1
+}
+
+// Call this after a start, after a hang-up, and from time to time while offline.
+fn Phone.settle(edit self, now: MonotonicTime) {
+  if @client.take_ending(now) is some(ending) {
+    @own.handed_back += ending.unconfirmed
+    @store(now)
+  }
+
+  if @own.handed_back.is_empty() { return }
+  for message in @own.handed_back { Console.print("{message.body.utf8_lossy()} is unconfirmed") }
+  @own.handed_back.clear()
+  @store(now)
 }
 
 fn Phone.next_frame(edit self, connection: ClientConnection, now: MonotonicTime) -> Frame? {
   loop {
     match @client.next_output(connection, now) {
       :write(frame) => return frame
-      :save => @disk = Stored { session: @client.save(now), next_order: @next_order }
+      :save => @store(now)
       :wait_until(_) | :hang_up(_) => return none
     }
   }
@@ -162,31 +180,34 @@ fn main() {
   var client = Client(), server = Server(), now = Clock.monotonic()
 
   // The session is kept from this first save on.
-  disk = Stored { session: client.save(now), next_order: 1 }
-  var phone = Phone { client, next_order: 1, disk }
+  disk = Stored { session: client.save(now), own: Own {} }
+  var phone = Phone { client, own: Own {}, disk }
   phone.order(now)
   talk(edit phone, edit server, now)
 
   // The phone is killed, and starts again 10 seconds later with only its disk.
   now += 10s
   phone = Phone.start(phone.disk, now, away: 10s)
+  phone.settle(now)
   phone.order(now)
   talk(edit phone, edit server, now)
+
+  // Much later, the session has expired before the server's ack got through.
+  phone.settle(now + 1h)
 }
 ```
 
-That prints `order 1` and `order 2`, once each.
+That prints `order 1` and `order 2`, once each, and then `order 2 is unconfirmed`.
 
 - **Store your own state together with each save,** in one write that happens whole or not at all,
-  such as `io.save`. A restore undoes whatever came after the save, even an ending. A message that
-  was delivered since is delivered again, and one that was queued since is gone, never having left.
+  such as `io.save`, and in the order in which you made the saves. A restore undoes whatever came
+  after the save, even an ending. A message that was delivered since is delivered again, and one
+  that was queued since is gone, never having left.
 - **Store the bytes before any task writes for that session again,** even a refusal's farewell. The
   session counts as saved once `save` returns, so if you can't store them, stop writing.
 - **Guard a save like its id,** which it contains, along with the held messages. It isn't encrypted,
   and its checksum is against accidents, not attackers.
-- **Delete a server's save once you have its ending,** and save a client again once you have its
-  own. Do that before you act on the ending. Otherwise a restart can undo it, and then send a
-  message that was handed back as not written.
+- **Store the messages that are handed back before you act on them,** by the steps below.
 - **Only the latest save may be restored, by one program at a time.** Nothing can check that. An
   older save, or a second copy, can repeat or lose messages.
 - Restore a server's sessions before you accept connections, or their clients hear
@@ -212,6 +233,22 @@ Restoring fails with a `RestoreError`, and changes nothing, for the first of the
 1. `:damaged`: the bytes are cut short, added to or altered, or are the other kind of end's save.
 2. `:in_use`: the server already has that session.
 3. `:over_budget`: it has no budget of its own, and its held messages don't fit the new options'.
+
+### Messages that a kept session hands back
+Once `take_ending`, `take_endings` or `send_evicting` has returned a message, no later save has it.
+So at either end, for each ending and each eviction:
+1. Add the messages to your own state for that client or session, before anything saves it again.
+2. Store that state together with a new save, in one write. A server has no save of a session once
+   it has the ending, so there the state alone takes the old save's place, in one write. Until
+   then, a restart can undo the ending, and send a message that was handed back as not written.
+3. Act on each message that you've stored. If you send one again, in a server's other session, store
+   that session's save too.
+4. Remove those that you've acted on from your state, and store it as in step 2. A server can delete
+   what it stored for a session once there's neither a save nor a message in it.
+
+After a restart, restore each save that's there, and go on from step 3 with the messages in your
+stored state. Wherever the kill fell, a message that was ever in a stored save is then confirmed,
+still held, or yours to act on. A kill between steps 3 and 4 has you act on it twice.
 
 ## What's proved
 Of the calls that you make, on a `Client` and on each session of a `Server`:
@@ -305,6 +342,8 @@ program's own state (src/restarts.stet):
 - That a restored session resumes and gets every message through. tests/kills.tests kills either end
   at any moment over a bad network, with and without changes of budget. tests/restoring.tests and
   tests/budgets.tests have examples.
+- That the steps for messages that are handed back lose none, wherever the kill falls.
+  tests/handing_back.tests follows them at both ends.
 - That a save which is cut short, added to or has a byte changed is `:damaged`. Its checksum is a
   CRC-32, so wider damage goes unnoticed about once in 4 billion times.
 - That a refusal counts every delivery if the session isn't kept. It's proved never to count too

@@ -298,8 +298,8 @@ fn Server.find_finished(edit self, now: MonotonicTime) -> List<SessionId> {
 }
 
 // Returns a session as bytes, for you to store, or none if it's unknown. Guard them as you would
-// its id, and delete them once you have its ending. From now on, the session is kept, and
-// `next_output` asks for a save when it needs one.
+// its id. Once you have its ending, store that ending's messages in their place. From now on, the
+// session is kept, and `next_output` asks for a save when it needs one.
 pub fn Server.save(edit self, session: SessionId, now: MonotonicTime) -> List<u8>? {
   claim if (old @sessions).get(session) is some(before) {
     (end, snapshot) = expected.save(before, now)

@@ -2,13 +2,15 @@
 
 import random
 import resumable { Budget, Frame, Message, Options, Server, SessionId, Unconfirmed }
-import ./pair { Pair, Side, at, session }
+import ./pair { Pair, Side, at, session, spare }
 
 const readme: [u8] = embed "../README.md"
 
 table Step | words: Str {
-  store    | "Delete a server's save once you have its ending,** and save a client again"
-  act      | "Do that before you act on the ending"
+  add      | "1. Add the messages to your own state"
+  store    | "2. Store that state together with a new save, in one write."
+  act      | "3. Act on each message that you've stored."
+  remove   | "4. Remove those that you've acted on from your state, and store it as in step 2."
 }
 
 test "these are README.md's steps, in its order" {
@@ -18,16 +20,22 @@ test "these are README.md's steps, in its order" {
 }
 
 // One write, which happens whole or not at all.
-data Stored { save: List<u8>?, at: MonotonicTime }
+data Stored { save: List<u8>? = none, handed_back: List<Unconfirmed> = [], at: MonotonicTime }
 
 // One end is kept. Its peer is never killed, and never takes its ending.
 type Program {
   side: Side,
   pair: Pair,
-  disk: Stored = Stored { save: none, at: at(0s) },
+  disk: Stored = Stored { at: at(0s) },
 
-  // What a kill takes away: the messages that a call has returned, and the steps that are left.
+  // Whether acting on a message sends it again, in a client's next session or a server's spare one.
+  resends: Bool = false,
+  spare_save: List<u8>? = none,
+
+  // What a kill takes away: what a call has just returned, my own state, and the steps that are
+  // left.
   in_hand: List<Unconfirmed> = [],
+  handed_back: List<Unconfirmed> = [],
   steps: Deque<Step> = Deque(),
 
   // What no kill undoes.
@@ -45,7 +53,7 @@ fn Program.store(edit self) {
     :server => @pair.server.save(session, @pair.now)
   }
 
-  @disk = Stored { save, at: @pair.now }
+  @disk = Stored { save, handed_back: @handed_back, at: @pair.now }
   @ever_stored += replace(edit @unstored, [])
 }
 
@@ -55,14 +63,35 @@ fn Program.get_back(edit self, messages: [Unconfirmed]) {
 }
 
 fn Program.take_ending(edit self) {
-  if @pair.take_ending(@side) is some(ending) { @get_back(ending.unconfirmed) }
+  ending = @pair.take_ending(@side) else return
+  @get_back(ending.unconfirmed)
+  @take_steps(1)
 }
 
 fn Program.take_steps(edit self, count: Size = Step.all.size) {
   for _ in 0..count {
     match @steps.pop_front() else return {
+      :add => @handed_back += replace(edit @in_hand, [])
       :store => @store()
-      :act => @acted_on += replace(edit @in_hand, [])
+      :act => @act()
+      :remove => {
+        @handed_back.clear()
+        @store()
+      }
+    }
+  }
+}
+
+fn Program.act(edit self) {
+  @acted_on += @handed_back
+  if not @resends { return }
+  for back in @handed_back {
+    match @side {
+      :client => @pair.client.send(back.body, @pair.now)
+      :server => {
+        @pair.server.send(spare, back.body, @pair.now)
+        @spare_save = @pair.server.save(spare, @pair.now)
+      }
     }
   }
 }
@@ -74,9 +103,11 @@ fn Program.kill(edit self, options: Options = Options {}) {
     none => @pair.server = Server(options)
   }
 
+  if @side is :server and @spare_save is some(saved) { @pair.server.restore(saved, @pair.now, 0s) }
   @in_hand = []
   @unstored = []
-  @steps = Deque()
+  @handed_back = @disk.handed_back
+  @steps = Deque.of(if @handed_back.is_empty() { [] } else { [Step.act, :remove] })
 }
 
 fn Program.next_frame(edit self, side: Side) -> Frame? {
@@ -151,6 +182,30 @@ test "so is an evicted message" {
   expect program.acted_on.has(Unconfirmed { number: 1, body: ['A'], was_written: true })
 }
 
+test "a message that I send again is in a stored save before it leaves my state" {
+  side = each(Side.all)
+  var program = Program { side, pair: Pair(), resends: true }
+  _ = program.pair.server.accept(:open, spare, at(0s))
+  program.pair.send(side, "A")
+  program.store()
+  program.pair.close(side)
+  program.pair.disconnect(side)
+  program.store()
+
+  ending = program.pair.take_ending(side) else panic("the session is closed")
+  program.spare_save = program.pair.server.save(spare, at(0s))
+  program.get_back(ending.unconfirmed)
+  program.take_steps(each(0..=Step.all.size))
+  program.kill()
+  program.take_ending()
+  program.take_steps()
+
+  program.kill()
+  expect program.handed_back == []
+  program.pair.now += 1h
+  expect program.pair.take_ending(side)?.unconfirmed.first()?.body == ['A']
+}
+
 fn Program.send(edit self, body: Str, may_evict: Bool) {
   if may_evict {
     sent = match @side {
@@ -158,7 +213,10 @@ fn Program.send(edit self, body: Str, may_evict: Bool) {
       :server => @pair.server.send_evicting(session, body, @pair.now) catch _ { return }
     }
 
-    if not sent.evicted.is_empty() { @get_back(sent.evicted) }
+    if not sent.evicted.is_empty() {
+      @get_back(sent.evicted)
+      @take_steps(1)
+    }
   } else {
     _ = @pair.send(@side, body) catch _ { return }
   }
@@ -169,7 +227,7 @@ fn Program.send(edit self, body: Str, may_evict: Bool) {
 // The small budget makes evictions likely.
 const small = Options { budget: Budget { messages: 3 } }
 
-// Other work, such as a save that the session asks for, can come between any two steps.
+// Other work, such as a save that the session asks for, can come between any steps after the first.
 fn run(side: Side, seed: u64) -> Program {
   var rng = random.new(seed), program = Program { side, pair: Pair(small) }
   program.store()
