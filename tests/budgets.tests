@@ -188,3 +188,66 @@ test "setting a budget asks for no save, so a restore can undo it" {
   pair.restart(side, saved)
   expect pair.status(side).budget == budget(5, 100)
 }
+
+const strangers = Options { budget: budget(10, 1000) }
+
+// The server's session loses its connection, queues A to K and is saved. Then the server restarts.
+fn restarted_with_eleven(away: Duration) -> Pair {
+  var pair = Pair()
+  pair.disconnect(:server)
+  for letter in "ABCDEFGHIJK".chars { pair.send(:server, "{letter}") }
+  saved = pair.save(:server)
+  pair.restart(:server, saved, away, strangers)
+  pair
+}
+
+test "a save that doesn't fit the new options is restored with just enough room" {
+  var pair = restarted_with_eleven(away: 1s)
+  expect pair.status(:server).budget == budget(11, 1000)
+  expect pair.status(:server).held_messages == 11
+  expect pair.send(:server, "L") fails :full
+
+  pair.resume()
+  for letter in "ABCDEFGHIJK".bytes { expect pair.carry(:server) == [letter] }
+  expect pair.output(:server) is :wait_until(_)
+  _ = pair.carry(:client)
+  expect pair.status(:server).held_messages == 0 and pair.status(:server).budget == budget(11, 1000)
+  pair.set_budget(:server, budget(10, 1000))
+  expect pair.status(:server).budget == budget(10, 1000)
+}
+
+test "that room isn't given to a session that's opened later" {
+  var pair = restarted_with_eleven(away: 1s)
+  _ = pair.server.accept(:open, spare, pair.now)
+  expect pair.server.status(spare)?.budget == budget(10, 1000)
+}
+
+test "such a save hands back its messages if it's overdue" {
+  var pair = restarted_with_eleven(away: 1h)
+  ending = pair.take_ending(:server) else panic("the session is overdue")
+  expect ending.reason == :expired
+  expect ending.unconfirmed.flat_map(back => back.body) == "ABCDEFGHIJK".bytes
+  expect ending.unconfirmed.size == 11 and ending.unconfirmed.all(back => not back.was_written)
+}
+
+fn client_restarted_with(bytes: Size) -> Client {
+  var client = Client()
+  client.send("x".repeat(bytes), at(0s))
+  Client.restore(client.save(at(0s)), at(0s), 0s, strangers)
+}
+
+test "the room that a restore gives is the session's own budget" {
+  var client = client_restarted_with(bytes: 2000)
+  expect client.status().budget == budget(10, 2000)
+  client = Client.restore(client.save(at(0s)), at(0s), 0s, Options { budget: budget(5, 500) })
+  expect client.status().budget == budget(10, 2000)
+  client.close(at(0s))
+  expect client.take_ending(at(0s))?.reason == :closed
+  expect client.status().budget == budget(5, 500)
+}
+
+test "a save that just fits gets no budget of its own" {
+  var client = client_restarted_with(bytes: 1000)
+  expect client.status().budget == budget(10, 1000)
+  expect Client.restore(client.save(at(0s)), at(0s), 0s).status().budget == Budget {}
+}
