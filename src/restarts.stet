@@ -136,8 +136,8 @@ fn Program.accept(edit self, greeting: Frame) -> Frame? {
 
 // Returns the save that it restored, if it had one that fits.
 fn Program.restart(edit self, options: Options, now: MonotonicTime, away: Duration) -> Snapshot? {
-  // No budget that's set, before the save or after it, can lock a program out of its own save.
-  claim if old @save is not none and options == old @end.options { result is not none }
+  // No budget that's set, and no options, can lock a program out of its own save.
+  claim if old @save is not none { result is not none }
 
   save = copy try @save
   @end = try Endpoint.restore(save, @saved_budget, options, now, away)

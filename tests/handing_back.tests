@@ -224,8 +224,21 @@ fn Program.send(edit self, body: Str, may_evict: Bool) {
   @unstored.push(copy body.bytes)
 }
 
+fn Program.expect_within_budget(self) {
+  if @side is :server and @pair.server.status(session) is none { return }
+  status = @pair.status(@side)
+  expect status.held_messages <= status.budget.messages and status.held_bytes <= status.budget.bytes
+}
+
 // The small budget makes evictions likely.
 const small = Options { budget: Budget { messages: 3 } }
+
+fn any_options(edit rng: random.Rng) -> Options {
+  Options {
+    budget: Budget { messages: 1 + rng.below(5), bytes: rng.below(12) },
+    expire_after: 30s + rng.below(600) * 1s,
+  }
+}
 
 // Other work, such as a save that the session asks for, can come between any steps after the first.
 fn run(side: Side, seed: u64) -> Program {
@@ -239,14 +252,16 @@ fn run(side: Side, seed: u64) -> Program {
       45..=52 => program.talk(frames: rng.below(4))
       53..=72 => program.take_steps(1)
       73..=78 => program.store()
-      79..=86 => program.kill(small)
+      79..=86 => program.kill(any_options(edit rng))
       87..=94 => program.take_ending()
       95..=98 => program.pair.now += rng.below(400) * 1s
       else => program.pair.close(Side.all[rng.below(2)])
     }
+
+    program.expect_within_budget()
   }
 
-  program.kill(small)
+  program.kill(any_options(edit rng))
   program.finish()
   program
 }
