@@ -12,8 +12,8 @@ None.
 4. A displaced connection can't deliver anything more, and a late, older connection can't displace
    a newer one.
 5. No message of mine vanishes: the peer confirms it, or it's still held, or I get it back.
-6. A session never holds more than its budget, which is the latest that I set for it, or else the
-   one in the options.
+6. A session never holds more than its budget, which its status shows. That's the latest that I set
+   for it or that a restore gave it, or else the one in the options.
 7. A session expires when the peer has been silent for the time that I set, and not before. Once it
    has ended, it stays ended, unless I restore a save from before that.
 8. My peer never tells me that a session is over while it's still going at that end. A server that
@@ -35,7 +35,7 @@ None.
 16. A budget lasts until I set another or the session ends, unless I restore a save from before I set
     it. Each new session starts with the budget in the options.
 17. If I follow README.md, any message that was ever in a stored save is confirmed, still held, or
-    mine to act on, wherever I'm killed.
+    mine to act on, wherever I'm killed and whatever options I restart with.
 
 ## Other rules that a user would notice
 - Messages are numbered from 1 in each direction, and `send` returns the number. The peer has handled
@@ -49,8 +49,9 @@ None.
   evict it, the peer may confirm it, and a resumption without it is behind.
 - A session that had ended when it was saved keeps its reason and its marks, however long the
   program was away. It has no connection, so a farewell that it had yet to write is never written.
-- A save with no budget of its own has to fit the new options' budget, even if it has ended or is
-  overdue. A session that has ended is still `in_use` until `take_endings` returns it.
+- A budget that a restore gives asks for no save either. Until the next save has it, another restore
+  works it out afresh from its own options.
+- A session that has ended is still `in_use` until `take_endings` returns it.
 - A budget that's less than the session holds is refused, and nothing is evicted to fit it. A saved
   budget outranks the new options', whether larger or smaller. Setting one doesn't ask for a save.
 - A budget that I set is the session's own even if it equals the one in the options, so new options

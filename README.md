@@ -221,7 +221,9 @@ the deliveries in the latest save. Each save has all the held messages, so queue
 ask for output.
 
 A restored session is kept, has no connection, and takes the new client's or server's options,
-except for any budget of its own that's in the save.
+except for any budget of its own that's in the save. If it has none, and its messages don't fit the
+new options, it gets one, as if you'd set it. In messages and in bytes separately, that's the larger
+of the options' limit and what it holds. That goes for an ended or overdue session too.
 
 `now` is on the new clock. `away` is how long the program wasn't running, and counts as zero if it's
 negative. It adds to the peer's silence and to a run's age, as they stood at the save, and a session
@@ -230,9 +232,9 @@ from the time of the save, also save well within each `expire_after`. If the ses
 was connecting or connected when it was saved, all of its messages count as written.
 
 Restoring fails with a `RestoreError`, and changes nothing, for the first of these that applies:
-1. `:damaged`: the bytes are cut short, added to or altered, or are the other kind of end's save.
+1. `:damaged`: the bytes are cut short, added to or altered, are the other kind of end's save, or
+   hold more than their own budget.
 2. `:in_use`: the server already has that session.
-3. `:over_budget`: it has no budget of its own, and its held messages don't fit the new options'.
 
 ### Messages that a kept session hands back
 Once `take_ending`, `take_endings` or `send_evicting` has returned a message, no later save has it.
@@ -286,8 +288,8 @@ Of the calls that you make, on a `Client` and on each session of a `Server`:
   latest save. A session that was never saved never asks for a save.
 - **Restoring.** A save reads back from its bytes, and is restored with its id, counts, messages,
   attempts, run and any ending, and with the budget, marks, silence and age given above. One that
-  reads back is refused only for the other kind of end, as `:in_use` or as `:over_budget`, and a
-  refusal changes nothing. With the same options it's never `:over_budget`, whatever budgets you set.
+  `save` returned is refused only by the other kind of end or as `:in_use`, whatever budgets you set
+  and whatever the new options are. A refusal changes nothing.
 - **Sessions are apart.** A call about one of a Server's sessions leaves the others as they were.
 - A frame reads back from its bytes.
 
@@ -331,7 +333,7 @@ program's own state (src/restarts.stet):
 - The good connection is one on which no time passes, and which carries all of the client's messages
   and then the server's.
 - The claims are about calls that return. The package can panic in the checks at the end of this
-  page, in three checks of its own state, and if a count passes 2^56.
+  page, in four checks of its own state, and if a count passes 2^56.
 
 ## What's only tested
 - That messages get through on a session's first connection, and when the two directions interleave
@@ -342,8 +344,8 @@ program's own state (src/restarts.stet):
 - That a restored session resumes and gets every message through. tests/kills.tests kills either end
   at any moment over a bad network, with and without changes of budget. tests/restoring.tests and
   tests/budgets.tests have examples.
-- That the steps for messages that are handed back lose none, wherever the kill falls.
-  tests/handing_back.tests follows them at both ends.
+- That the steps for messages that are handed back lose none, wherever the kill falls and whatever
+  options you restart with. tests/handing_back.tests follows them at both ends.
 - That a save which is cut short, added to or has a byte changed is `:damaged`. Its checksum is a
   CRC-32, so wider damage goes unnoticed about once in 4 billion times.
 - That a refusal counts every delivery if the session isn't kept. It's proved never to count too

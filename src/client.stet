@@ -47,19 +47,17 @@ pub fn Client.restore(
   away: Duration,
   options: Options = Options {},
 ) -> Client fails RestoreError {
-  claim if saves.decode_client(saved) is some((snapshot, own_budget)) and is_possible(snapshot) {
-    if snapshot.outbox.fits(own_budget else options.budget) {
-      succeeds and result.endpoint.is_restored(snapshot, own_budget, options, now, away)
-    } else {
-      fails :over_budget
-    }
+  claim if saves.decode_client(saved) is some((snapshot, own_budget))
+      and is_possible(snapshot)
+      and snapshot.keeps_to(own_budget) {
+    succeeds and result.endpoint.is_restored(snapshot, own_budget, options, now, away)
   } else {
     fails :damaged
   }
 
   (snapshot, own_budget) = saves.decode_client(saved) else fail :damaged
   if not is_possible(snapshot) { fail :damaged }
-  endpoint = Endpoint.restore(snapshot, own_budget, options, now, away) else fail :over_budget
+  endpoint = Endpoint.restore(snapshot, own_budget, options, now, away) else fail :damaged
   Client { endpoint }
 }
 

@@ -201,3 +201,11 @@ test "a save with a good checksum is damaged if no client could have made it" {
   forged = Save.client(Snapshot { ..client.endpoint.save(), session: none }).encode()
   expect Client.restore(forged, at(0s), 0s) fails :damaged
 }
+
+test "a save with a good checksum is damaged if it exceeds its own budget" {
+  var client = Client()
+  for body in ["a", "b"] { client.send(body, at(0s)) }
+  budget = each(Budget { messages: 1 }, Budget { bytes: 1 })
+  forged = saves.encode_client(client.endpoint.save(), budget)
+  expect Client.restore(forged, at(0s), 0s) fails :damaged
+}

@@ -98,7 +98,7 @@ pub type Endpoint {
   pub readonly link: Link = :down(:disconnected),
   pub readonly end: End? = none,
 
-  // Whether the outbox's budget was set for this session, and didn't come from the options.
+  // Whether the outbox's budget is this session's own, and didn't come from the options.
   pub readonly has_own_budget: Bool = false,
 
   // How many of the peer's messages have been delivered.
@@ -176,7 +176,7 @@ pub type Endpoint {
 
   claim if @keeping is :unsaved(handled) { handled <= @handled }
 
-  // The outbox keeps to the budget in the options, until the user sets another.
+  // The outbox keeps to the budget in the options, unless the session has its own.
   claim @has_own_budget or @outbox.budget == @options.budget
   claim every pub method { @options == old @options }
   claim every pub method except [set_budget] {

@@ -79,6 +79,12 @@ pub spec fn Outbox.is_restored(self, snapshot: OutboxSnapshot) -> Bool {
     and @written == snapshot.written
 }
 
+// Whether each of the budget's limits is the larger of the one in `least` and what's held.
+pub spec fn Outbox.has_raised(self, least: Budget) -> Bool {
+  @budget.messages == max(least.messages, @held.size)
+    and @budget.bytes == max(least.bytes, @held_bytes)
+}
+
 pub fn Outbox.new(budget: Budget) -> Outbox { Outbox { budget } }
 
 // Returns false if it already holds more than that.
@@ -199,13 +205,13 @@ pub fn Outbox.snapshot(self, may_write: Bool) -> OutboxSnapshot {
   }
 }
 
-// Returns none if the snapshot's messages don't fit the budget.
-pub fn Outbox.restore(snapshot: OutboxSnapshot, budget: Budget) -> Outbox? {
-  claim (result is not none) == snapshot.fits(budget)
-  claim if result is some(outbox) { outbox.budget == budget and outbox.is_restored(snapshot) }
+// The budget is `least`, with each limit raised to what the snapshot holds if that's more.
+pub fn Outbox.restore(snapshot: OutboxSnapshot, least: Budget) -> Outbox {
+  claim result.is_restored(snapshot) and result.has_raised(least)
 
+  largest = Budget { messages: 1 << 56, bytes: 1 << 56 }
   var outbox = Outbox {
-    budget,
+    budget: largest,
     accepted: snapshot.released,
     confirmed: snapshot.confirmed,
     released: snapshot.released,
@@ -215,13 +221,18 @@ pub fn Outbox.restore(snapshot: OutboxSnapshot, budget: Budget) -> Outbox? {
   }
 
   for at, body in snapshot.held {
-    invariant outbox.budget == budget and outbox.held.items() == snapshot.held[..at]
+    invariant outbox.budget == largest and outbox.held.items() == snapshot.held[..at]
 
-    if not outbox.has_room(body.size) { return none }
+    if not outbox.has_room(body.size) { panic("whatever fits in memory fits the largest budget") }
     outbox.push(body)
   }
 
-  Outbox { ..outbox, cursor: snapshot.cursor, written: snapshot.written }
+  budget = Budget {
+    messages: max(least.messages, outbox.held.size),
+    bytes: max(least.bytes, outbox.held_bytes),
+  }
+
+  Outbox { ..outbox, budget, cursor: snapshot.cursor, written: snapshot.written }
 }
 
 // Gives up every message that's still held, oldest first.

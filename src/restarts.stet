@@ -21,7 +21,7 @@ pub type Event =
 type Program { end: Endpoint, save: Snapshot? = none, saved_budget: Budget? = none }
   claim if @save is some(save) { is_behind(save, @end) } else { @end.keeping is :not_kept }
   claim if @end.link is :up | :welcoming(_) { @end.session is not none }
-  claim if @save is some(save) { save.outbox.fits(@saved_budget else @end.options.budget) }
+  claim if @save is some(save) { save.keeps_to(@saved_budget) }
 
 // While an end is saved, its save has each message that it could write, marked as written.
 spec fn is_behind(save: Snapshot, end: Endpoint) -> Bool {
@@ -134,7 +134,7 @@ fn Program.accept(edit self, greeting: Frame) -> Frame? {
   none
 }
 
-// Returns the save that it restored, if it had one that fits.
+// Returns the save that it restored, if it had one.
 fn Program.restart(edit self, options: Options, now: MonotonicTime, away: Duration) -> Snapshot? {
   // No budget that's set, and no options, can lock a program out of its own save.
   claim if old @save is not none { result is not none }

@@ -19,7 +19,6 @@ Save is Bytes
 pub table RestoreError | explanation: Str {
   damaged              | "the save is damaged, or is from the other kind of end"
   in_use               | "the server already has the session"
-  over_budget          | "the saved messages don't fit the budget"
 }
 
 pub RestoreError is Shown {

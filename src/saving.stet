@@ -33,7 +33,7 @@ pub fn Endpoint.save(edit self) -> Snapshot {
   claim result.outbox
     == @outbox.snapshot(@session is not none and @status().state is :connecting | :connected)
 
-  // Whatever budgets were set, a program with the same options has room to restore the save.
+  // Whatever budgets were set, the save keeps to its own, and the same options needn't raise it.
   claim result.outbox.fits(@own_budget() else @options.budget)
 
   @keeping = :saved
@@ -55,7 +55,8 @@ pub fn Endpoint.own_budget(self) -> Budget? {
   if @has_own_budget { @outbox.budget } else { none }
 }
 
-// Returns none if the snapshot's messages don't fit the budget.
+// Returns none if the snapshot's messages don't fit its own budget, which no end would save. If it
+// has none, and they don't fit the one in the options, it gets its own with just enough room.
 pub fn Endpoint.restore(
   snapshot: Snapshot,
   own_budget: Budget?,
@@ -63,10 +64,13 @@ pub fn Endpoint.restore(
   now: MonotonicTime,
   away: Duration,
 ) -> Endpoint? {
-  claim (result is not none) == snapshot.outbox.fits(own_budget else options.budget)
+  claim (result is not none) == snapshot.keeps_to(own_budget)
   claim if result is some(end) { end.is_restored(snapshot, own_budget, options, now, away) }
 
-  outbox = try Outbox.restore(snapshot.outbox, own_budget else options.budget)
+  outbox = Outbox.restore(snapshot.outbox, own_budget else options.budget)
+  if own_budget is some(budget) and outbox.budget != budget { return none }
+  has_own_budget = own_budget is not none or outbox.budget != options.budget
+
   time_away = max(away, 0s)
   has_started = snapshot.session is not none or outbox.accepted > 0
   silence = if has_started { snapshot.silence + time_away } else { 0s }
@@ -80,7 +84,7 @@ pub fn Endpoint.restore(
     attempt: snapshot.attempt,
     link: :down(if end is none { :disconnected } else { :session_ended }),
     end,
-    has_own_budget: own_budget is not none,
+    has_own_budget,
     handled: snapshot.handled,
     now,
     heard_at: now,
@@ -101,6 +105,10 @@ pub fn Endpoint.handled_for_good(self) -> Count {
   if @keeping is :unsaved(handled) { handled } else { @handled }
 }
 
+pub spec fn Snapshot.keeps_to(self, own_budget: Budget?) -> Bool {
+  if own_budget is some(budget) { @outbox.fits(budget) } else { true }
+}
+
 // Whether this is the end that `snapshot` holds, once the program has been `away`.
 pub spec fn Endpoint.is_restored(
   self,
@@ -118,8 +126,11 @@ pub spec fn Endpoint.is_restored(
     and @attempt == snapshot.attempt
     and @handled == snapshot.handled
     and @outbox.is_restored(snapshot.outbox)
-    and @outbox.budget == (own_budget else options.budget)
-    and @own_budget() == own_budget
+    and (if own_budget is none and not snapshot.outbox.fits(options.budget) {
+      @outbox.has_raised(options.budget) and @own_budget() == @outbox.budget
+    } else {
+      @outbox.budget == (own_budget else options.budget) and @own_budget() == own_budget
+    })
     and @runs.is_restored(snapshot.run, now, passed)
     and @now == now
     and @heard_at == now

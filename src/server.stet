@@ -325,11 +325,10 @@ pub fn Server.restore(
   away: Duration,
 ) -> ignorable SessionId fails RestoreError {
   claim if saves.decode_server(saved) is some((snapshot, own_budget))
-      and snapshot.session is some(session) {
+      and snapshot.session is some(session)
+      and snapshot.keeps_to(own_budget) {
     if (old @sessions).has(session) {
       fails :in_use
-    } else if not snapshot.outbox.fits(own_budget else @options.budget) {
-      fails :over_budget
     } else {
       succeeds
         and result == session
@@ -345,8 +344,8 @@ pub fn Server.restore(
 
   (snapshot, own_budget) = saves.decode_server(saved) else fail :damaged
   session = snapshot.session else fail :damaged
+  endpoint = Endpoint.restore(snapshot, own_budget, @options, now, away) else fail :damaged
   if @sessions.has(session) { fail :in_use }
-  endpoint = Endpoint.restore(snapshot, own_budget, @options, now, away) else fail :over_budget
   @sessions[session] = endpoint
   session
 }

@@ -161,3 +161,13 @@ test "after an eviction, only a client that got the message can resume" {
     ..,
   }
 }
+
+test "a save that exceeds its own budget is damaged, even if its session is in use" {
+  var server = Server()
+  _ = server.start_talking(ann)
+  saved = server.save(ann, at(0s)) else panic("the server has the session")
+  (snapshot, _) = saves.decode_server(saved) else panic("a save reads back")
+  forged = saves.encode_server(snapshot, each(Budget { messages: 1 }, Budget { bytes: 1 }))
+  if each(false, true) { server = Server() }
+  expect server.restore(forged, at(0s), 0s) fails :damaged
+}

@@ -128,6 +128,18 @@ fn outgrow(messages: Size) {
   if status.budget != client.status().budget { panic("the budget was lost in the restart") }
 }
 
+// Restarts a client with options that have room for hardly any of its messages.
+fn restart_smaller(messages: Size) {
+  now = Clock.monotonic()
+  budget = Budget { messages, bytes: messages * 100 }
+  var client = Client(Options { budget })
+  for serial in 0..messages { client.send(serial.zero_pad(100), now) }
+  small = Options { budget: Budget { messages: 10, bytes: 1000 } }
+  status = Client.restore(client.save(now), now, 1s, small).status()
+  if status.held_messages != messages { panic("a message was lost in the restart") }
+  if status.budget != budget { panic("the restore didn't give just enough room") }
+}
+
 // Gives every other session the largest budget that there is, and restarts the server.
 fn favor_half(sessions: Size) {
   now = Clock.monotonic()
@@ -159,5 +171,6 @@ fn main() {
   for messages in [10_000, 1_000_000] { restart_client(messages) }
   timed("200,000 sessions, saved and restored", () => restart_server(200_000))
   timed("1,000,000 messages, each with a larger budget", () => outgrow(1_000_000))
+  timed("1,000,000 messages, restored with a smaller budget", () => restart_smaller(1_000_000))
   timed("200,000 sessions, half with their own budget", () => favor_half(200_000))
 }

@@ -246,17 +246,18 @@ test "a save is damaged if it's cut short, added to, altered or given to the oth
   }
 }
 
-test "a save has to fit the new budget, even if it's overdue" {
+test "each limit that a save doesn't fit is raised, even if it has ended or is overdue" {
   side = each(Side.all)
-  away = each(0s, 1h)
-  saved = holding_three(side)
+  (messages, raised_messages) = each((2, 3), (3, 3), (4, 4))
+  (bytes, raised_bytes) = each((0, 3), (2, 3), (3, 3), (4, 4))
   var pair = Pair()
-  for budget in [Budget { messages: 2 }, Budget { bytes: 2 }] {
-    expect pair.restart(side, saved, away, Options { budget }) fails RestoreError.over_budget
-  }
+  for body in ["A", "B", "C"] { pair.send(side, body) }
+  if each(false, true) { pair.close(side) }
+  saved = pair.save(side)
 
-  pair.restart(side, saved, away, Options { budget: Budget { messages: 3, bytes: 3 } })
+  pair.restart(side, saved, away: each(0s, 1h), Options { budget: Budget { messages, bytes } })
   expect pair.status(side).held_messages == 3
+  expect pair.status(side).budget == Budget { messages: raised_messages, bytes: raised_bytes }
 }
 
 test "a running server takes a session once, and leaves its others alone" {
@@ -270,18 +271,15 @@ test "a running server takes a session once, and leaves its others alone" {
   expect server.next_output(other, at(0s)) == :write(:welcome(spare, 0))
 }
 
-test "damaged comes before in_use, and that before over_budget" {
+test "damaged comes before in_use, whatever the budget" {
   saved = holding_three(:server)
   var server = Server(Options { budget: Budget { messages: 2 } })
-  expect server.restore(saved, at(0s), 0s) fails :over_budget
+  expect server.restore(saved + [0], at(0s), 0s) fails :damaged
   expect server.session_count() == 0
   _ = server.accept(:open, session, at(0s))
   expect server.restore(saved, at(0s), 0s) fails :in_use
   expect server.restore(saved + [0], at(0s), 0s) fails :damaged
 }
 
-expect RestoreError.all.map(error => error.text()) == [
-  "the save is damaged, or is from the other kind of end",
-  "the server already has the session",
-  "the saved messages don't fit the budget",
-]
+expect RestoreError.all.map(error => error.text())
+  == ["the save is damaged, or is from the other kind of end", "the server already has the session"]
