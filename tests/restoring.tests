@@ -283,3 +283,32 @@ test "damaged comes before in_use, whatever the budget" {
 
 expect RestoreError.all.map(error => error.text())
   == ["the save is damaged, or is from the other kind of end", "the server already has the session"]
+
+// The client is welcomed at 0s, loses its connection, and is welcomed again at 295s.
+fn resumed_late(is_kept: Bool) -> Pair {
+  var pair = Pair()
+  if is_kept { pair.save(:client) }
+  pair.disconnect(:client)
+  pair.now = at(295s)
+  pair.resume()
+  pair
+}
+
+test "a client that had just resumed isn't expired by a restore" {
+  var pair = resumed_late(is_kept: true)
+  for _ in 0..3 { expect pair.output(:client) == :save }
+  saved = pair.save(:client)
+  expect pair.output(:client) == :wait_until(at(310s))
+
+  pair.now = at(310s)
+  pair.restart(:client, saved, away: 5s)
+  expect pair.status(:client).state == :disconnected
+  expect pair.status(:client).expires_at == pair.now + 295s
+  pair.resume()
+  expect pair.status(:client).state == :connected
+}
+
+test "a client that was never saved just waits after its welcome" {
+  var pair = resumed_late(is_kept: false)
+  expect pair.output(:client) == :wait_until(at(310s))
+}
