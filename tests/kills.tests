@@ -19,9 +19,16 @@ type Record {
 }
 
 // A program that has its ending has no more use for a save, and stores only its record.
-type Disk { saved: List<u8>, record: Record }
+type Disk { saved: List<u8>, record: Record, at: MonotonicTime }
 
-type Program { record: Record = Record {}, disk: Disk? = none, kills: Size = 0 }
+type Program {
+  record: Record = Record {},
+  disk: Disk? = none,
+  kills: Size = 0,
+
+  // When it last accepted a greeting, or was welcomed.
+  resumed_at: MonotonicTime = at(0s),
+}
 
 // What no kill can undo.
 fn Program.lasting(self) -> Record { @disk?.record else @record }
@@ -54,11 +61,11 @@ fn World.is_over(self, side: Side) -> Bool { @program(side).record.reason is not
 fn World.save(edit self, side: Side) {
   saved = if @is_over(side) { [] } else { @pair.save(side) }
   edit program = @program(side)
-  program.disk = Disk { saved, record: program.record }
+  program.disk = Disk { saved, record: program.record, at: @pair.now }
 }
 
 fn World.kill(edit self, side: Side, away: Duration) {
-  Disk { saved, record } = copy @program(side).disk else return
+  Disk { saved, record, .. } = copy @program(side).disk else return
   if record.reason is none {
     @pair.restart(side, saved, away, options)
     @most_restored = max(@most_restored, @pair.status(side).held_messages)
@@ -137,8 +144,17 @@ fn World.write(edit self, side: Side, index: Size) {
       expect @program(side).disk is not none
       @save(side)
     }
-    :wait_until(_) | :hang_up(_) => {}
+    :wait_until(_) => if @pair.status(side).state == :connected { @expect_resumption_saved(side) }
+    :hang_up(_) => {}
   }
+}
+
+// Once a connected end is told to wait, a kill leaves it all of `expire_after` from its resumption.
+fn World.expect_resumption_saved(self, side: Side) {
+  disk = @program(side).disk else return
+  var trial = copy @pair
+  trial.restart(side, disk.saved, away: @pair.now - disk.at, options)
+  expect trial.status(side).expires_at >= @program(side).resumed_at + options.expire_after
 }
 
 // No frame has a message, or confirms one, that the writer's latest save lacks.
@@ -159,6 +175,7 @@ fn World.read(edit self, side: Side, index: Size) {
   frame = @wires[index].frames_from[Int(side.peer())].pop_front() else return
   if side is :server and not @wires[index].is_greeted { return @greet(index, frame) }
   if not @select(side, index) { return }
+  if frame is :welcome(_, _) and index == @wires.size - 1 { @program(side).resumed_at = @pair.now }
   body = @pair.receive(side, frame) else return
   expect @program(side.peer()).lasting().sent.get(@program(side).record.delivered.size) == body
   @program(side).record.delivered.push(body)
@@ -172,6 +189,7 @@ fn World.greet(edit self, index: Size, greeting: Frame) {
   }
 
   @wires[index].far = accepted.connection
+  @program(:server).resumed_at = @pair.now
 }
 
 fn World.take_ending(edit self, side: Side) {
