@@ -1,7 +1,9 @@
 # Notes
 
 ## Open questions about the spec
-None.
+- Should a kept client ask for a save if its connection is lost between the welcome and that save?
+  It hangs up as before, since hang-ups have never waited for a save, and its next connection asks
+  for one. So a kill before then still counts the silence from before the welcome.
 
 ## Rules that must always hold
 1. Within a session, I get each message once, and in the order in which it was sent. Restoring a

@@ -216,9 +216,10 @@ That prints `order 1` and `order 2`, once each, and then `order 2 is unconfirmed
 From its first save on, a session is *kept*, as are that client's later sessions. The peer needn't
 be kept, or know. A kept session is *unsaved* after a message is queued or delivered, after a
 connection is made, accepted or welcomed, and after an ending. Until its next save, `:save` takes
-the place of any frame, and that frame stays due. A refusal's farewell can't wait, so it counts only
-the deliveries in the latest save. Each save has all the held messages, so queue a batch before you
-ask for output.
+the place of any frame, and that frame stays due. After a welcome, a kept client asks for a save
+even with no frame due, so that a restore doesn't count the silence from before it. A hang-up
+doesn't wait for a save. Nor can a refusal's farewell, so it counts only the deliveries in the
+latest save. Each save has all the held messages, so queue a batch before you ask for output.
 
 A restored session is kept, has no connection, and takes the new client's or server's options,
 except for any budget of its own that's in the save. If it has none, and its messages don't fit the
@@ -284,7 +285,8 @@ Of the calls that you make, on a `Client` and on each session of a `Server`:
   to write pings halfway, and answers a ping or a delivery. `:wait_until` never sleeps past those
   times or the expiry. While a session is unsaved, its ping or answer waits for the save.
 - **Saving.** A kept session becomes unsaved by just the changes listed above. It then writes
-  nothing, and asks for a save whenever a frame is due. Its refusals count the deliveries in its
+  nothing, and asks for a save whenever a frame is due. A kept client that's connected asks for one
+  until it has been saved since its welcome. A kept session's refusals count the deliveries in its
   latest save. A session that was never saved never asks for a save.
 - **Restoring.** A save reads back from its bytes, and is restored with its id, counts, messages,
   attempts, run and any ending, and with the budget, marks, silence and age given above. One that
@@ -350,7 +352,9 @@ program's own state (src/restarts.stet):
   CRC-32, so wider damage goes unnoticed about once in 4 billion times.
 - That a refusal counts every delivery if the session isn't kept. It's proved never to count too
   many.
-- That an unsaved session asks for no save while no frame is due.
+- That, but for a welcome, an unsaved session asks for no save while no frame is due.
+- That once a connected end has been told to wait, a restore leaves it all of `expire_after` from
+  its latest resumption. tests/kills.tests checks that at both ends.
 - That pings keep an idle session up between ends with different timeouts.
 - Tasks that race to resume one session, in tests/races.tests.
 - The bytes of each kind of frame and of a save, the default `Options`, the texts of errors,

@@ -22,7 +22,7 @@ pub data Options {
 } where 0s < drop_after <= expire_after
 
 // What to do next with a connection. `save` takes the place of a frame while a kept session is
-// unsaved: save it, store the bytes, and ask again.
+// unsaved, and follows a kept client's welcome: save it, store the bytes, and ask again.
 pub type Output = write(Frame) | save | wait_until(MonotonicTime) | hang_up(HangUp)
 
 // Why a connection is of no more use. Unless the session has ended, it can go on over another.
@@ -121,6 +121,9 @@ pub type Endpoint {
 
   pub readonly runs: Runs = Runs(),
   pub readonly keeping: Keeping = :not_kept,
+
+  // Whether a client has been welcomed since its latest save, which still has the silence before.
+  has_unsaved_welcome: Bool = false,
 }
   // A session that has ended can only say goodbye, and stays ended.
   claim if @end is none { @link is not :leaving(_) } else { @link is :down(_) | :leaving(_) }
@@ -175,6 +178,7 @@ pub type Endpoint {
   }
 
   claim if @keeping is :unsaved(handled) { handled <= @handled }
+  claim if @keeping is :saved { not @has_unsaved_welcome }
 
   // The outbox keeps to the budget in the options, unless the session has its own.
   claim @has_own_budget or @outbox.budget == @options.budget
@@ -195,6 +199,7 @@ pub type Endpoint {
   claim every pub method except [dial, receive, resume] { @quiet_since == old @quiet_since }
   claim every pub method except [next_output, receive] { @owes_ack == old @owes_ack }
   claim every pub method except [next_output, receive, resume] { @has_pinged == old @has_pinged }
+  claim every pub method except [receive, save] { @has_unsaved_welcome == old @has_unsaved_welcome }
   claim every pub method except [advance, close, dial, disconnect, next_output, receive, resume] {
     @link == old @link
   }
@@ -472,6 +477,8 @@ pub fn Endpoint.receive(edit self, attempt: Count, take frame: Frame) -> Message
       old @runs.behind
     }
 
+  claim @has_unsaved_welcome == (old @has_unsaved_welcome or (is_heard and is_welcome))
+
   // A message, an ack and a ping all confirm what they count, or end the session if it's too much.
   claim if is_heard and is_traffic {
     if claimed > old @outbox.written {
@@ -549,6 +556,7 @@ fn Endpoint.take_welcome(edit self, session: SessionId, handled: Count) {
   proved require @link is :awaiting_welcome
 
   @mark_unsaved()
+  @has_unsaved_welcome = true
   @hear()
   @session = session
   @link = :up
@@ -580,12 +588,14 @@ fn Endpoint.take_message(edit self, number: Count, take body: Message, handled: 
 }
 
 pub fn Endpoint.next_output(edit self, attempt: Count) -> Output {
-  spec must_save = old @keeping is :unsaved(_) and (old self).has_frame_due()
+  spec must_save = old @keeping is :unsaved(_)
+    and ((old self).has_frame_due() or (old @link is :up and old @has_unsaved_welcome))
   spec is_free = attempt == old @attempt and not must_save
 
   claim if attempt != old @attempt { result == :hang_up(:displaced) and identical(self, old self) }
 
   // While the session is unsaved, `save` takes the place of any frame, and that frame stays due.
+  // After a welcome, it takes the place of a wait too.
   claim (result is :save) == (attempt == old @attempt and must_save)
   claim if old @keeping is :unsaved(_) { result is not :write(_) and identical(self, old self) }
   claim if is_free { (result is :write(_)) == (old self).has_frame_due() }
@@ -639,7 +649,7 @@ pub fn Endpoint.next_output(edit self, attempt: Count) -> Output {
   }
 
   if attempt != @attempt { return :hang_up(:displaced) }
-  if @keeping is :unsaved(_) and @has_frame_due() { return :save }
+  if @asks_for_save() { return :save }
 
   frame: Frame = match @link {
     :down(why) => return :hang_up(why)
@@ -661,6 +671,12 @@ pub fn Endpoint.next_output(edit self, attempt: Count) -> Output {
 
   @owes_ack = false
   :write(frame)
+}
+
+// A server's resumption is saved before it writes the welcome, but a client may have nothing to
+// write. If it were killed then, its save would take back the time that the welcome gave it.
+fn Endpoint.asks_for_save(self) -> Bool {
+  @keeping is :unsaved(_) and (@has_frame_due() or (@link is :up and @has_unsaved_welcome))
 }
 
 fn Endpoint.has_frame_due(self) -> Bool {
@@ -809,6 +825,7 @@ pub spec fn Endpoint.is_fresh(self, options: Options, now: MonotonicTime) -> Boo
     and @prior_silence == 0s
     and @quiet_since == now
     and not @has_pinged
+    and not @has_unsaved_welcome
     and @runs.behind.size == 0
 }
 

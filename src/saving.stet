@@ -21,7 +21,7 @@ pub data Snapshot {
 } where silence >= 0s, run is none or (run is some(latest) and latest.count <= outbox.confirmed)
 
 pub fn Endpoint.save(edit self) -> Snapshot {
-  claim identical(self, Endpoint { ..old self, keeping: :saved })
+  claim identical(self, Endpoint { ..old self, keeping: :saved, has_unsaved_welcome: false })
   claim result.session == @session
     and result.attempt == @attempt
     and result.handled == @handled
@@ -37,6 +37,7 @@ pub fn Endpoint.save(edit self) -> Snapshot {
   claim result.outbox.fits(@own_budget() else @options.budget)
 
   @keeping = :saved
+  @has_unsaved_welcome = false
   may_write = @session is not none and @link is not :down(_) | :leaving(_)
 
   Snapshot {
@@ -135,6 +136,7 @@ pub spec fn Endpoint.is_restored(
     and @now == now
     and @heard_at == now
     and @prior_silence == silence
+    and not @has_unsaved_welcome
     and @link == :down(if @end is none { :disconnected } else { :session_ended })
     and if snapshot.end is none and silence >= options.expire_after {
       @has_ended_here(:expired) and @keeping == :unsaved(@handled)

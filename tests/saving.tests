@@ -1,6 +1,6 @@
 // When a kept session asks for a save.
 
-import resumable { Ending, Frame, Refusal, Unconfirmed }
+import resumable { Client, Ending, Frame, Refusal, Unconfirmed }
 import ./pair { Pair, Side, at, session, spare, written }
 
 test "queued messages wait for a save, however often I ask" {
@@ -48,13 +48,13 @@ test "a greeting, a welcome and a replay each wait for a save" {
   expect pair.carry(:client) == ['A']
 }
 
-test "an unsaved session waits and hangs up as before, and its ping stays due" {
+test "a welcome waits for a save, but a hang-up doesn't, and a ping stays due" {
   var pair = Pair()
   pair.save(:client)
   older = pair.near
   pair.resume()
   expect pair.client.next_output(older, pair.now) == :hang_up(:displaced)
-  expect pair.output(:client) == :wait_until(at(15s))
+  expect pair.output(:client) == :save
   pair.now = at(15s)
   expect pair.output(:client) == :save
 
@@ -65,6 +65,27 @@ test "an unsaved session waits and hangs up as before, and its ping stays due" {
     pair.now = at(30s)
     expect pair.output(:client) == :hang_up(:silent)
   }
+}
+
+test "a kept client's first welcome asks for a save too" {
+  var pair = Pair()
+  pair.client = Client()
+  pair.save(:client)
+  pair.resume()
+  expect pair.output(:client) == :save
+  pair.save(:client)
+  expect pair.output(:client) == :wait_until(at(15s))
+}
+
+test "short of a welcome, an unsaved client with no frame due waits or hangs up" {
+  var pair = Pair()
+  pair.save(:client)
+  pair.resume()
+  pair.disconnect(:client)
+  expect pair.output(:client) == :hang_up(:disconnected)
+  _ = pair.greet()
+  pair.send(:client, "A")
+  expect pair.output(:client) == :wait_until(at(30s))
 }
 
 test "nothing else leaves a session unsaved" {
