@@ -251,3 +251,20 @@ test "a save that just fits gets no budget of its own" {
   expect client.status().budget == budget(10, 1000)
   expect Client.restore(client.save(at(0s)), at(0s), 0s).status().budget == Budget {}
 }
+
+test "a session keeps its unconfirmed messages when its budget is lowered" {
+  side = each(Side.all)
+  var pair = Pair(strangers)
+  pair.set_budget(side, budget(50_000, 64 << 20))
+  for _ in 0..each(0, 62, 1000) { pair.send(side, "x") }
+
+  while pair.output(side) is :write(frame) { _ = pair.receive(side.peer(), frame) }
+  for body in ["A", "B", "C"] { pair.send(side, body) }
+  if pair.output(side.peer()) is :write(ack) { _ = pair.receive(side, ack) }
+  _ = pair.output(side)
+  pair.set_budget(side, budget(10, 1000))
+
+  pair.resume()
+  for letter in "ABC".bytes { expect pair.carry(side) == [letter] }
+  expect pair.output(side) is :wait_until(_)
+}
