@@ -1,6 +1,7 @@
 // Sessions hold many messages one after another, and then have their budgets lowered. They all go
 // on, so any room that they keep adds up.
 
+import random
 import resumable { Budget, Client, ClientConnection, Options, Server, ServerConnection, SessionId }
 import unix { Process }
 
@@ -47,6 +48,87 @@ fn lower_in_turn(sessions: Size) {
   check_memory("{sessions.with_commas()} sessions, each raised and lowered")
 }
 
+// One session's sender, which may be either end, and its peer.
+type Session {
+  client: Client,
+  server: Server,
+  link: Link,
+  is_from_client: Bool,
+  now: MonotonicTime,
+}
+
+fn Session.send(edit self, body: [u8]) {
+  if @is_from_client {
+    _ = @client.send_evicting(body, @now)
+  } else {
+    _ = @server.send_evicting(@link.far.session, body, @now)
+  }
+}
+
+fn Session.set_budget(edit self, budget: Budget) {
+  if @is_from_client {
+    @client.set_budget(budget, @now)
+  } else {
+    @server.set_budget(@link.far.session, budget, @now)
+  }
+}
+
+fn Session.lose_frames(edit self) {
+  while @client.next_output(@link.near, @now) is :write(_) {}
+  while @server.next_output(@link.far, @now) is :write(_) {}
+}
+
+// Draws which end sends, where its room came from, how its messages go, how many are left, which
+// limits are lowered, and in how many steps.
+fn Session.draw(edit rng: random.Rng, now: MonotonicTime) -> Session {
+  count = 30_000 + rng.below(20_000)
+  full = Budget { messages: count, bytes: count }
+  options = Options { budget: if rng.below(2) == 0 { small } else { full } }
+  var client = Client(options), server = Server(options)
+  link = open(edit client, edit server, now)
+  var session = Session { client, server, link, is_from_client: rng.below(2) == 0, now }
+  if options.budget != full { session.set_budget(full) }
+  for _ in 0..count { session.send("x") }
+
+  if rng.below(2) == 0 {
+    for _ in 0..2 {
+      exchange(edit session.client, edit session.server, link, now)
+    }
+  } else {
+    // One message evicts all the others, and is evicted by the next.
+    for body in ["x".repeat(count), "x"] {
+      session.lose_frames()
+      session.send(body)
+    }
+  }
+
+  for _ in 0..rng.below(small.messages) { session.send("x") }
+  lowest = match rng.below(3) {
+    0 => Budget { ..full, messages: small.messages }
+    1 => Budget { ..full, bytes: small.bytes }
+    else => small
+  }
+
+  steps = [1, 1000][rng.below(2)]
+  for left in reverse 0..steps {
+    session.set_budget(Budget {
+      messages: lowest.messages + (count - lowest.messages) * left / steps,
+      bytes: lowest.bytes + (count - lowest.bytes) * left / steps,
+    })
+  }
+
+  session
+}
+
+fn lower_at_random(count: Size) {
+  var rng = random.new(1), sessions = List<Session>()
+  for _ in 0..count { sessions.push(Session.draw(edit rng, Clock.monotonic())) }
+  check_memory("{sessions.size} sessions, each lowered in its own way")
+  if sessions.any(session => session.client.status().state != :connected) {
+    panic("a session has lost its connection")
+  }
+}
+
 fn check_memory(title: Str) {
   :ok(_, _, peak) = Process.resource_usage() else panic("the peak memory can't be read")
   Console.print("{title}: {peak / 1_000_000} MB")
@@ -55,4 +137,7 @@ fn check_memory(title: Str) {
   }
 }
 
-fn main() { lower_in_turn(1000) }
+fn main() {
+  lower_at_random(600)
+  lower_in_turn(1000)
+}
