@@ -56,6 +56,9 @@
 - A session that has ended is still `in_use` until `take_endings` returns it.
 - A budget that's less than the session holds is refused, and nothing is evicted to fit it. A saved
   budget outranks the new options', whether larger or smaller. Setting one doesn't ask for a save.
+- Lowering either limit of a budget frees the session's spare room, unless it still holds at least
+  half of the most messages that it has held since room was last freed. Nothing else frees that room
+  while the session lasts.
 - A budget that I set is the session's own even if it equals the one in the options, so new options
   don't change it at a restore.
 - A release that's older than `set_budget` refuses a save with a budget of its own as `damaged`.

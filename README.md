@@ -99,6 +99,8 @@ of these that applies:
 2. `:over_budget`: the session holds more messages or bytes than that. Nothing is evicted, so try
    again once the peer has confirmed enough. `status` shows what's held.
 
+Lowering a budget gives back the memory that the session kept for more messages.
+
 A save has the session's own budget, if you've set one, and it's restored with that whatever the new
 options say. Setting a budget doesn't ask for a save, so save afterward if a restart mustn't undo it.
 
@@ -359,6 +361,8 @@ program's own state (src/restarts.stet):
 - Tasks that race to resume one session, in tests/races.tests.
 - The bytes of each kind of frame and of a save, the default `Options`, the texts of errors,
   `session_count`, and that `farewell()` carries its refusal's count.
+- That lowering a budget gives memory back. In test/memory.stet, 1,000 sessions that each held
+  50,000 messages stay within 50 MB in all.
 - Size, in test/large.stet. On one core, 2 to 3 million messages of 100 bytes a second go through
   both ends, and `take_endings` looks through 200,000 sessions in 3 to 7 ms. Saving or restoring
   10,000 such messages takes 1 to 2 ms.

@@ -19,6 +19,11 @@ pub type Outbox {
   pub readonly budget: Budget,
   pub readonly held: Deque<Message> = Deque(),
   pub readonly held_bytes: Size = 0,
+
+  // The most messages that were held at once, since spare room was last freed. A Deque keeps room
+  // for that many, and doesn't say how much it has.
+  most_held: Size = 0,
+
   pub readonly accepted: Count = 0,
   pub readonly confirmed: Count = 0,
 
@@ -39,6 +44,9 @@ pub type Outbox {
   claim @held.items() == @log[@released..]
   claim @held_bytes == @held.items().sum(message => message.size)
   claim @held.size <= @budget.messages and @held_bytes <= @budget.bytes
+
+  // The room that's kept is in line with the budget, whatever was once held.
+  claim @held.size <= @most_held <= 2 * @budget.messages
 
 // What a save holds of an Outbox.
 pub data OutboxSnapshot {
@@ -89,9 +97,23 @@ pub fn Outbox.new(budget: Budget) -> Outbox { Outbox { budget } }
 
 // Returns false if it already holds more than that.
 pub fn Outbox.set_budget(edit self, budget: Budget) -> Bool {
-  claim identical(self, if result { Outbox { ..old self, budget } } else { old self })
+  claim if result {
+    identical(self, Outbox { ..old self, budget, held: @held, most_held: @most_held })
+      and @held.items() == old @held.items()
+  } else {
+    identical(self, old self)
+  }
 
   if @held.size > budget.messages or @held_bytes > budget.bytes { return false }
+
+  // Freeing room moves every held message, so it waits until more have gone than are left. Else
+  // lowering a budget a little at a time would move them all each time.
+  is_lower = budget.messages < @budget.messages or budget.bytes < @budget.bytes
+  if is_lower and @most_held > 2 * @held.size {
+    @held.shrink_to_fit()
+    @most_held = @held.size
+  }
+
   @budget = budget
   true
 }
@@ -104,6 +126,7 @@ pub fn Outbox.push(edit self, body: [u8]) {
   require @has_room(body.size)
 
   @held.push_back(copy body)
+  @most_held = max(@most_held, @held.size)
   @held_bytes += body.size
   @accepted += 1
   @log = proof_only(@log + [body])
@@ -222,6 +245,7 @@ pub fn Outbox.restore(snapshot: OutboxSnapshot, least: Budget) -> Outbox {
 
   for at, body in snapshot.held {
     invariant outbox.budget == largest and outbox.held.items() == snapshot.held[..at]
+    invariant outbox.most_held == at
 
     if not outbox.has_room(body.size) { panic("whatever fits in memory fits the largest budget") }
     outbox.push(body)

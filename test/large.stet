@@ -128,6 +128,21 @@ fn outgrow(messages: Size) {
   if status.budget != client.status().budget { panic("the budget was lost in the restart") }
 }
 
+// Has a client's messages confirmed one at a time, and lowers its budget to fit after each.
+fn shrink_to_fit(messages: Size) {
+  now = Clock.monotonic()
+  var client = Client(Options { budget: Budget { messages, bytes: messages } }), server = Server()
+  link = connect(edit client, edit server, now)
+  for _ in 0..messages { client.send("x", now) }
+  while client.next_output(link.at_client, now) is :write(_) {}
+  for left in reverse 1..messages {
+    _ = client.receive(link.at_client, :ack(messages - left), now)
+    client.set_budget(Budget { messages: left, bytes: left }, now)
+  }
+
+  if client.status().held_messages != 1 { panic("the wrong messages are held") }
+}
+
 // Restarts a client with options that have room for hardly any of its messages.
 fn restart_smaller(messages: Size) {
   now = Clock.monotonic()
@@ -171,6 +186,7 @@ fn main() {
   for messages in [10_000, 1_000_000] { restart_client(messages) }
   timed("200,000 sessions, saved and restored", () => restart_server(200_000))
   timed("1,000,000 messages, each with a larger budget", () => outgrow(1_000_000))
+  timed("1,000,000 confirmations, each with a smaller budget", () => shrink_to_fit(1_000_000))
   timed("1,000,000 messages, restored with a smaller budget", () => restart_smaller(1_000_000))
   timed("200,000 sessions, half with their own budget", () => favor_half(200_000))
 }
