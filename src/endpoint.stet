@@ -640,6 +640,9 @@ pub fn Endpoint.next_output(edit self, attempt: Count) -> Output {
   claim if result is :write(_) { not @owes_ack }
   claim result is :write(:ping(_)) or @has_pinged == old @has_pinged
 
+  // Time has to pass between hearing the peer and pinging it, or two ends could chatter for ever.
+  claim if result is :write(:ping(_)) { @now > @quiet_since }
+
   // A caller that waits as it's told never spins, and never sleeps through a deadline.
   claim if result is :wait_until(time) {
     (time > @now or @now == MonotonicTime.distant_future())
