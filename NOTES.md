@@ -38,6 +38,7 @@
     it. Each new session starts with the budget in the options.
 17. If I follow README.md, any message that was ever in a stored save is confirmed, still held, or
     mine to act on, wherever I'm killed and whatever options I restart with.
+18. With a clock that stands still, two idle ends stop writing.
 
 ## Other rules that a user would notice
 - Messages are numbered from 1 in each direction, and `send` returns the number. The peer has handled

@@ -72,7 +72,7 @@ is `Clock.monotonic()`.
 | `Options` | Default | Meaning |
 |-|-|-|
 | `budget` | 10,000 messages and 1 MiB | What each session may hold at this end, until you set its own. When it's full, `send` fails with `:full`. `send_evicting` hands back the oldest written messages to make room, and the session then can't resume if the peer missed one |
-| `drop_after` | 30s | A connection that's silent this long is hung up. The peer is pinged halfway. Allow time for your largest frame to cross |
+| `drop_after` | 30s | A connection that's silent this long is hung up. The peer is pinged halfway, but no sooner than 1us. Allow time for your largest frame to cross |
 | `expire_after` | 5m | A session expires when nothing has come from the peer for this long. It can't be less than `drop_after`. It's also the least time in which a session can stall |
 
 An `Ending` has the `reason`, and the `unconfirmed` messages in order. One that `was_written` may or
@@ -284,8 +284,9 @@ Of the calls that you make, on a `Client` and on each session of a `Server`:
   `status().expires_at` is that time. A session that has ended stays ended, unless you restore an
   earlier save, and takes, writes and delivers no more messages.
 - **Keeping alive.** A connection is dropped as silent exactly at `drop_after`. One with no message
-  to write pings halfway, and answers a ping or a delivery. `:wait_until` never sleeps past those
-  times or the expiry. While a session is unsaved, its ping or answer waits for the save.
+  to write pings halfway, but at least 1us after hearing its peer, and answers a ping or a
+  delivery. `:wait_until` never sleeps past those times or the expiry. While a session is unsaved,
+  its ping or answer waits for the save.
 - **Saving.** A kept session becomes unsaved by just the changes listed above. It then writes
   nothing, and asks for a save whenever a frame is due. A kept client that's connected asks for one
   until it has been saved since its welcome. A kept session's refusals count the deliveries in its
@@ -358,6 +359,7 @@ program's own state (src/restarts.stet):
 - That once a connected end has been told to wait, a restore leaves it all of `expire_after` from
   its latest resumption. tests/kills.tests checks that at both ends.
 - That pings keep an idle session up between ends with different timeouts.
+- That two idle ends stop writing while the clock stands still, in tests/idling.tests.
 - Tasks that race to resume one session, in tests/races.tests.
 - The bytes of each kind of frame and of a save, the default `Options`, the texts of errors,
   `session_count`, and that `farewell()` carries its refusal's count.

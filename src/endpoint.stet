@@ -626,9 +626,11 @@ pub fn Endpoint.next_output(edit self, attempt: Count) -> Output {
   }
 
   // With no message to write, it pings once when the peer has been quiet for half of `drop_after`,
-  // or else writes any ack that's owed. Once those are written, it waits.
+  // and at least 1us, or else writes any ack that's owed. Once those are written, it waits.
   claim if is_free and old @link is :up and old @outbox.cursor == @outbox.log.size {
-    if not old @has_pinged and @now >= @quiet_since + @options.drop_after / 2 {
+    if not old @has_pinged
+        and @now >= @quiet_since + @options.drop_after / 2
+        and @now - @quiet_since >= 1us {
       result is :write(:ping(_)) and @has_pinged
     } else if old @owes_ack {
       result is :write(:ack(_))
@@ -648,7 +650,9 @@ pub fn Endpoint.next_output(edit self, attempt: Count) -> Output {
     (time > @now or @now == MonotonicTime.distant_future())
       and time - @heard_at + @prior_silence <= @options.expire_after
       and time - @quiet_since <= @options.drop_after
-      and (@link is not :up or @has_pinged or time - @quiet_since <= @options.drop_after / 2)
+      and (@link is not :up
+        or @has_pinged
+        or time - @quiet_since <= max(@options.drop_after / 2, 1us))
   }
 
   if attempt != @attempt { return :hang_up(:displaced) }
@@ -701,9 +705,12 @@ fn Endpoint.next_traffic(edit self) -> Frame? {
   if @owes_ack { :ack(@handled) } else { none }
 }
 
-fn Endpoint.is_ping_due(self) -> Bool { not @has_pinged and @now >= @ping_at() }
+// At the very end of the clock, `ping_at` can't be later than the time when the peer was heard.
+fn Endpoint.is_ping_due(self) -> Bool {
+  not @has_pinged and @now > @quiet_since and @now >= @ping_at()
+}
 
-fn Endpoint.ping_at(self) -> MonotonicTime { @quiet_since + @options.drop_after / 2 }
+fn Endpoint.ping_at(self) -> MonotonicTime { @quiet_since + max(@options.drop_after / 2, 1us) }
 
 fn Endpoint.next_deadline(self) -> MonotonicTime {
   if @link is :up and not @has_pinged { return @ping_at() }
