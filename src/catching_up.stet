@@ -70,9 +70,28 @@ fn Conversation.welcome(edit self, now: MonotonicTime) -> ServerConnection? {
   claim @down.has_moved(old @down, frames: 1, delivered: 0)
 
   far = try @server_accepts(@up.frames[@up.frames.size - 1], @session, now)
-  if @server.is_unsaved(@session) { @server_saves(@session, now) }
-  @server_writes(far, now)
+  @save_welcome(far, now)
+  @write_welcome(far, now)
   far
+}
+
+fn Conversation.save_welcome(edit self, far: ServerConnection, now: MonotonicTime) {
+  proved require @owes_welcome(far, now)
+
+  claim @owes_welcome(far, now) and not @server.is_unsaved(@session)
+  claim identical(self, Conversation { ..old self, server: @server })
+
+  if @server.is_unsaved(@session) { @server_saves(@session, now) }
+}
+
+fn Conversation.write_welcome(edit self, far: ServerConnection, now: MonotonicTime) {
+  proved require @owes_welcome(far, now) and not @server.is_unsaved(@session)
+
+  claim @is_server_ready(far, now) and @has_welcome()
+  claim identical(@client, old @client) and identical(@up, old @up)
+  claim @down.has_moved(old @down, frames: 1, delivered: 0)
+
+  @server_writes(far, now)
 }
 
 fn Conversation.take_welcome(edit self, near: ClientConnection, now: MonotonicTime) {
@@ -173,6 +192,15 @@ spec fn Conversation.has_newest_greeting(self) -> Bool {
     and handled == @down.delivered.size
     and @server.end(@session) is some(end)
     and attempt > end.attempt
+}
+
+spec fn Conversation.owes_welcome(self, far: ServerConnection, now: MonotonicTime) -> Bool {
+  far.session == @session
+    and @server.end(@session) is some(end)
+    and far.is_attempt(end.attempt)
+    and end.link == :welcoming(@session)
+    and end.now >= now
+    and end.outbox.cursor == @down.delivered.size
 }
 
 spec fn Conversation.has_welcome(self) -> Bool {
