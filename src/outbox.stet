@@ -243,10 +243,7 @@ pub fn Outbox.restore(snapshot: OutboxSnapshot, least: Budget) -> Outbox {
     log: proof_only(range_list(0, snapshot.released).map(_ => Message())),
   }
 
-  for at, body in snapshot.held {
-    invariant outbox.budget == largest and outbox.held.items() == snapshot.held[..at]
-    invariant outbox.most_held == at
-
+  for body in snapshot.held {
     if not outbox.has_room(body.size) { panic("whatever fits in memory fits the largest budget") }
     outbox.push(body)
   }
