@@ -244,10 +244,10 @@ Once `take_ending`, `take_endings` or `send_evicting` has returned a message, no
 So at either end, for each ending and each eviction:
 1. Add the messages to your own state for that client or session, before anything saves it again.
 2. Store that state together with a new save, in one write. A server has no save of a session once
-   it has the ending, so there the state alone takes the old save's place, in one write. Until
-   then, a restart can undo the ending, and send a message that was handed back as not written.
-3. Act on each message that you've stored. If you send one again, in a server's other session, store
-   that session's save too.
+   it has the ending, so there the state alone takes the old save's place. Until that write,
+   a restart can undo the ending, and send a message that was handed back as not written.
+3. Act on each message that you've stored. If a server sends one again in another session, store a
+   save of that session before step 4.
 4. Remove those that you've acted on from your state, and store it as in step 2. A server can delete
    what it stored for a session once there's neither a save nor a message in it.
 
@@ -326,8 +326,8 @@ program's own state (src/restarts.stet):
 
 ### Where the proofs stop
 - The rules for one end hold from one restore to the next. A restore drops any message that was
-  queued after the save, and undoes any budget set since. Don't use a connection from before it,
-  which can be taken for a new one.
+  queued after the save, undoes any budget set since, and may give the session one of its own. Don't
+  use a connection from before it, which can be taken for a new one.
 - After a restore, "written" includes the messages that only count as written. One that never left
   can then be evicted, confirmed by a peer that lies, or handed back as written.
 - The proofs about both ends suppose that each reads only frames that the other wrote for this
