@@ -142,6 +142,9 @@ fn Conversation.carry_up(
   prove @up.has_written_next(old @up, @down)
   prove is_ready_after(@client.end(), @up.delivered.size + 1, now)
     and near.is_attempt(@client.end().attempt)
+
+  // Writing it left the server as it was.
+  prove identical(@server, old @server) and @is_server_ready(far, now)
   @server_reads(far, @up.frames[@up.frames.size - 1], now)
 }
 
@@ -165,7 +168,11 @@ fn Conversation.carry_down(
   prove @server.end(@session) is some(end)
     and is_ready_after(end, @down.delivered.size + 1, now)
     and far.is_attempt(end.attempt)
+
+  // Reading it leaves the server as it was.
+  spec writer = @server
   @client_reads(near, @down.frames.size - 1, now)
+  prove identical(@server, writer) and @down.delivered.size == old @down.delivered.size + 1
 }
 
 // Whether the client was welcomed, neither end has ended or is overdue, every message that was
