@@ -165,6 +165,8 @@ fn Conversation.carry_down(
 
   // The frame is the message that the client lacks.
   prove @down.has_written_next(old @down, @up)
+
+  // The server is ready to write the one after it.
   prove @server.end(@session) is some(end)
     and is_ready_after(end, @down.delivered.size + 1, now)
     and far.is_attempt(end.attempt)
