@@ -1,44 +1,36 @@
 # Notes
 
 ## Open questions about the spec
-- Should a kept client ask for a save if its connection is lost between the welcome and that save?
-  It hangs up as before, since hang-ups have never waited for a save, and its next connection asks
-  for one. So a kill before then still counts the silence from before the welcome.
+There are none.
 
 ## Rules that must always hold
-1. Within a session, I get each message once, and in the order in which it was sent. Restoring a
-   save undoes the deliveries since, so I get those again.
+1. Within a session, I get each message once, and in the order in which it was sent. If either end is
+   killed at any moment and restores its latest save, the session goes on as after a broken
+   connection. A restore undoes the deliveries since the save, so that end gets those again.
 2. A reconnection replays just what I missed.
 3. A resumption is refused, with the reason, if the peer needs a message that is no longer held or
    claims one that was never sent.
 4. A displaced connection can't deliver anything more, and a late, older connection can't displace
    a newer one.
-5. No message of mine vanishes: the peer confirms it, or it's still held, or I get it back.
-6. A session never holds more than its budget, which its status shows. That's the latest that I set
-   for it or that a restore gave it, or else the one in the options.
+5. No message of mine vanishes: the peer confirms it, or it's still held, or I get it back. If I
+   follow README.md, that goes for any message that was ever in a stored save, wherever I'm killed
+   and whatever options I restart with.
+6. A session never holds more than its budget, which its status shows. Each starts with the one in
+   the options. One that I set, or that a restore gives, lasts until I set another, the session ends,
+   or I restore a save from before it. Setting one changes nothing else: no other session, and not
+   this one's connection, expiry or ending.
 7. A session expires when the peer has been silent for the time that I set, and not before. Once it
    has ended, it stays ended, unless I restore a save from before that.
 8. My peer never tells me that a session is over while it's still going at that end. A server that
    refused me may later restore a save from before the ending.
 9. If resuming keeps finding the same message missing, I'm told, and get back every message that
-   wasn't confirmed.
-10. A session never stalls before both the fifth resumption of a run and `expire_after` from its
-    first, so a patch of bad signal doesn't cost me my place.
-11. If I'm killed at any moment and restore my latest save, the session goes on as after a broken
-    connection. The peer gets each message once and in order, and each message in that save is
-    confirmed, held or handed back.
-12. Once my session is kept, the peer never gets a message, or has one confirmed, that my latest
+   wasn't confirmed. That never happens before both the fifth resumption of a run and `expire_after`
+   from its first, so a patch of bad signal doesn't cost me my place.
+10. Once my session is kept, the peer never gets a message, or has one confirmed, that my latest
     save lacks.
-13. A message handed back as not written never arrives, even across restarts, unless a restore
+11. A message handed back as not written never arrives, even across restarts, unless a restore
     undoes the ending that handed it back.
-14. Setting one session's budget leaves every other session as it was.
-15. Setting a budget doesn't itself end a session, cost it its connection, or start or put off its
-    expiry.
-16. A budget lasts until I set another or the session ends, unless I restore a save from before I set
-    it. Each new session starts with the budget in the options.
-17. If I follow README.md, any message that was ever in a stored save is confirmed, still held, or
-    mine to act on, wherever I'm killed and whatever options I restart with.
-18. With a clock that stands still, two idle ends stop writing.
+12. With a clock that stands still, two idle ends stop writing.
 
 ## Other rules that a user would notice
 - Messages are numbered from 1 in each direction, and `send` returns the number. The peer has handled

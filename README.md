@@ -220,8 +220,9 @@ be kept, or know. A kept session is *unsaved* after a message is queued or deliv
 connection is made, accepted or welcomed, and after an ending. Until its next save, `:save` takes
 the place of any frame, and that frame stays due. After a welcome, a kept client asks for a save
 even with no frame due, so that a restore doesn't count the silence from before it. A hang-up
-doesn't wait for a save. Nor can a refusal's farewell, so it counts only the deliveries in the
-latest save. Each save has all the held messages, so queue a batch before you ask for output.
+never waits for a save, even just after a welcome. Saving after the hang-up keeps the time that the
+welcome gave. A refusal's farewell can't wait either, so it counts only the deliveries in the latest
+save. Each save has all the held messages, so queue a batch before you ask for output.
 
 A restored session is kept, has no connection, and takes the new client's or server's options,
 except for any budget of its own that's in the save. If it has none, and its messages don't fit the
