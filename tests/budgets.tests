@@ -191,12 +191,16 @@ test "setting a budget asks for no save, so a restore can undo it" {
 
 const strangers = Options { budget: budget(10, 1000) }
 
-// The server's session loses its connection, queues A to K and is saved. Then the server restarts.
+// The server's session loses its connection, queues A to K and is saved.
+fn Pair.save_eleven(edit self) -> List<u8> {
+  @disconnect(:server)
+  for letter in "ABCDEFGHIJK".chars { @send(:server, "{letter}") }
+  @save(:server)
+}
+
 fn restarted_with_eleven(away: Duration) -> Pair {
   var pair = Pair()
-  pair.disconnect(:server)
-  for letter in "ABCDEFGHIJK".chars { pair.send(:server, "{letter}") }
-  saved = pair.save(:server)
+  saved = pair.save_eleven()
   pair.restart(:server, saved, away, strangers)
   pair
 }
@@ -220,6 +224,15 @@ test "that room isn't given to a session that's opened later" {
   var pair = restarted_with_eleven(away: 1s)
   _ = pair.server.accept(:open, spare, pair.now)
   expect pair.server.status(spare)?.budget == budget(10, 1000)
+}
+
+test "until that room is saved, another restore works it out afresh" {
+  var pair = Pair()
+  saved = pair.save_eleven()
+  pair.restart(:server, saved, 0s, strangers)
+  expect pair.status(:server).budget == budget(11, 1000)
+  pair.restart(:server, saved)
+  expect pair.status(:server).budget == Budget {} and pair.status(:server).held_messages == 11
 }
 
 test "such a save hands back its messages if it's overdue" {
@@ -267,4 +280,38 @@ test "a session keeps its unconfirmed messages when its budget is lowered" {
   pair.resume()
   for letter in "ABC".bytes { expect pair.carry(side) == [letter] }
   expect pair.output(side) is :wait_until(_)
+}
+
+test "a peer that confirms nothing can be held to what the session has already" {
+  var pair = Pair()
+  pair.set_budget(:server, budget(50_000, 64 << 20))
+  for letter in "ABCDEFGHIJK".chars { pair.send(:server, "{letter}") }
+  expect pair.set_budget(:server, budget(10, 1000)) fails :over_budget
+  pair.set_budget(:server, budget(11, 11))
+  expect pair.send(:server, "L") fails :full
+
+  for letter in "ABCDEFGHIJK".bytes { expect pair.carry(:server) == [letter] }
+  _ = pair.carry(:client)
+  pair.set_budget(:server, budget(10, 1000))
+  expect pair.status(:server).budget == budget(10, 1000)
+}
+
+test "the smallest budget carries one empty message at a time, even through a restart" {
+  options = Options { budget: budget(1, 0) }
+  var pair = Pair()
+  pair.client = Client(options)
+  expect pair.send(:client, "A") fails :too_large
+  expect pair.send(:client, "") == 1
+  expect pair.send(:client, "") fails :full
+
+  saved = pair.save(:client)
+  pair.restart(:client, saved, 0s, options)
+  status = pair.status(:client)
+  expect status.budget == budget(1, 0) and status.held_messages == 1 and status.held_bytes == 0
+
+  pair.resume()
+  pair.save(:client)
+  expect pair.carry(:client) == []
+  _ = pair.carry(:server)
+  expect pair.send(:client, "") == 2
 }

@@ -312,3 +312,24 @@ test "a client that was never saved just waits after its welcome" {
   var pair = resumed_late(is_kept: false)
   expect pair.output(:client) == :wait_until(at(310s))
 }
+
+test "a hang-up just after a welcome asks for no save, but one made then keeps the welcome's time" {
+  var pair = Pair()
+  pair.save(:client)
+  pair.disconnect(:client)
+  pair.now = at(295s)
+  pair.near = pair.client.connect(pair.now)
+  expect pair.output(:client) == :save
+  before_welcome = pair.save(:client)
+  pair.far = pair.server.accept(written(pair.output(:client)), spare, pair.now).connection
+  _ = pair.carry(:server)
+  pair.disconnect(:client)
+  expect pair.output(:client) == :hang_up(:disconnected)
+  after_hang_up = pair.save(:client)
+
+  pair.restart(:client, before_welcome, away: 15s)
+  expect pair.status(:client).state == :ended(:expired)
+  pair.restart(:client, after_hang_up, away: 15s)
+  expect pair.status(:client).state == :disconnected
+  expect pair.status(:client).expires_at == pair.now + 285s
+}

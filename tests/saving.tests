@@ -170,3 +170,19 @@ test "a server keeps a closed session until it has been saved, and has told its 
   expect pair.next_frame(:server) == :end(:closed, 0)
   expect pair.server.take_endings(pair.now).size == 1
 }
+
+test "a frame that's taken straight after a save gets through, whatever is queued during the store" {
+  var pair = Pair()
+  pair.save(:client)
+  pair.send(:client, "A")
+  expect pair.output(:client) == :save
+  pair.save(:client)
+  frame = written(pair.output(:client))
+  expect frame == :message(1, ['A'], 0)
+
+  pair.send(:client, "B")
+  expect pair.output(:client) == :save
+  expect pair.receive(:server, frame) == ['A']
+  pair.save(:client)
+  expect pair.output(:client) == :write(:message(2, ['B'], 0))
+}
