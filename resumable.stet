@@ -7,9 +7,10 @@ pub module
 
 must only panic explicitly
 
+import ./src/answers
 import ./src/client
-import ./src/endpoint
 import ./src/frames
+import ./src/options
 import ./src/outbox
 import ./src/saves
 import ./src/server
@@ -22,24 +23,24 @@ pub type ServerConnection = server.ServerConnection
 pub type Accepted = server.Accepted
 pub type Refusal = server.Refusal
 
-pub type Options = endpoint.Options
+pub type Options = options.Options
 pub type Budget = outbox.Budget
-pub type BudgetError = endpoint.BudgetError
+pub type BudgetError = answers.BudgetError
 
 pub type Message = outbox.Message
 pub type Count = outbox.Count
-pub type Sent = endpoint.Sent
-pub type SendError = endpoint.SendError
+pub type Sent = answers.Sent
+pub type SendError = answers.SendError
 
 pub type Frame = frames.Frame
 pub type SessionId = frames.SessionId
-pub type Output = endpoint.Output
-pub type HangUp = endpoint.HangUp
+pub type Output = answers.Output
+pub type HangUp = answers.HangUp
 
-pub type Status = endpoint.Status
-pub type State = endpoint.State
+pub type Status = answers.Status
+pub type State = answers.State
 
-pub type Ending = endpoint.Ending
+pub type Ending = answers.Ending
 pub type Reason = frames.Reason
 pub type Unconfirmed = outbox.Unconfirmed
 

@@ -1,10 +1,10 @@
 // The end of a session that makes the connections.
 
-import ./endpoint {
-  BudgetError, Ending, Endpoint, Options, Output, SendError, Sent, Snapshot, Status,
-}
+import ./answers { BudgetError, Ending, Output, SendError, Sent, Status }
+import ./endpoint { Endpoint, Snapshot }
 import ./expected
 import ./frames { Frame, SessionId }
+import ./options { Options }
 import ./outbox { Budget, Count, Message }
 import ./saves { RestoreError }
 

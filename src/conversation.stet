@@ -9,9 +9,10 @@
 part catching_up
 
 import ./client { Client, ClientConnection }
-import ./endpoint { Endpoint, Options }
+import ./endpoint { Endpoint }
 import ./expected
 import ./frames { Frame, Reason, SessionId }
+import ./options { Options }
 import ./outbox { Budget, Count, Message, Unconfirmed }
 import ./saves
 import ./server { Server, ServerConnection }

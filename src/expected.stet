@@ -5,7 +5,8 @@
 // Only claims use these functions. Each returns the end as it has to be afterward. Their own claims
 // say that the time can't be got around.
 
-import ./endpoint { BudgetError, Endpoint, Output, SendError, Sent, Snapshot }
+import ./answers { BudgetError, Output, SendError, Sent }
+import ./endpoint { Endpoint, Snapshot }
 import ./frames { Frame, Reason, SessionId }
 import ./outbox { Budget, Count, Message }
 

@@ -1,7 +1,8 @@
 // This file is only here for its proof, which puts two real ends together.
 
-import ./endpoint { Endpoint, Options }
+import ./endpoint { Endpoint }
 import ./frames { Frame, SessionId }
+import ./options { Options }
 import ./outbox { Budget, Count, Message }
 
 pub type Role = client | server

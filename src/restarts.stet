@@ -5,8 +5,9 @@
 // reordered, and they outlive the program that wrote them. Each application stores its own state
 // with each save, so a restart takes that back too.
 
-import ./endpoint { End, Endpoint, Options, Snapshot }
+import ./endpoint { End, Endpoint, Snapshot }
 import ./frames { Frame, SessionId }
+import ./options { Options }
 import ./outbox { Budget, Count, Message, Unconfirmed }
 
 // Anything that can happen to an end, besides sending, frames and restarts.

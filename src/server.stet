@@ -1,8 +1,10 @@
 // The end that takes connections, for any number of sessions.
 
-import ./endpoint { BudgetError, Ending, Endpoint, Options, Output, SendError, Sent, Status }
+import ./answers { BudgetError, Ending, Output, SendError, Sent, Status }
+import ./endpoint { Endpoint }
 import ./expected
 import ./frames { Frame, Reason, SessionId }
+import ./options { Options }
 import ./outbox { Budget, Count, Message }
 import ./saves { RestoreError }
 
