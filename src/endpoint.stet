@@ -3,7 +3,7 @@
 // A connection is known by its attempt number. Only the latest one is listened to or written to.
 // Time passes only in `advance`, which callers run before anything else.
 
-part saving
+part endpoint/connecting, endpoint/ending, endpoint/status, endpoint/timing, saving
 
 import ./answers { BudgetError, Ending, HangUp, Output, SendError, Sent, State, Status }
 import ./frames { Frame, Reason, SessionId }
@@ -182,118 +182,6 @@ pub fn Endpoint.successor(self) -> Endpoint {
     link: :down(:session_ended),
     keeping: if @keeping is :not_kept { :not_kept } else { :unsaved(0) },
   }
-}
-
-// Tasks can read the clock in one order and call in another, so an earlier time changes nothing.
-pub fn Endpoint.advance(edit self, now: MonotonicTime) {
-  claim @now == max(old @now, now)
-  claim @heard_at == if (old self).is_in_use() { old @heard_at } else { @now }
-
-  // The session expires exactly when the peer has been silent for long enough.
-  claim if (old self).expires_by(now) { @has_ended_here(:expired) } else { @end == old @end }
-
-  // Short of that, time costs a connection only when it has been silent for long enough.
-  claim if (old self).expires_by(now) {
-    @link is :down(:session_ended)
-  } else if old @link is not :down(_) and @now - old @quiet_since >= @options.drop_after {
-    @link == :down(if @end is none { :silent } else { :session_ended })
-  } else {
-    @link == old @link
-  }
-
-  latest = max(@now, now)
-  if @end is none and not @is_unused() and @silence_at(latest) >= @options.expire_after {
-    @stop(:expired, is_from_peer: false)
-  } else if latest - @quiet_since >= @options.drop_after {
-    @drop_link(:silent)
-  }
-
-  if @is_unused() { @heard_at = latest }
-  @now = latest
-}
-
-// A client with no session and no messages has nothing that could expire.
-fn Endpoint.is_unused(self) -> Bool { @session is none and @outbox.accepted == 0 }
-
-fn Endpoint.silence_at(self, now: MonotonicTime) -> Duration { now - @heard_at + @prior_silence }
-
-pub fn Endpoint.expires_at(self) -> MonotonicTime {
-  if @is_unused() { return MonotonicTime.distant_future() }
-  @heard_at + (@options.expire_after - @prior_silence)
-}
-
-fn Endpoint.hear(edit self) {
-  @heard_at = @now
-  @prior_silence = 0s
-  @quiet_since = @now
-  @has_pinged = false
-}
-
-// Starts a client's next attempt. The old connection is displaced now, and not when the new one is
-// welcomed, so that the count in the greeting is still true when the server reads it.
-pub fn Endpoint.dial(edit self) {
-  claim @attempt > old @attempt
-  claim if @end is none { @link is :dialing and @quiet_since == @now }
-
-  @mark_unsaved()
-  @attempt += 1
-  @quiet_since = @now
-  @link = if @end is none { :dialing } else { :down(:session_ended) }
-}
-
-// Takes a client's request to resume, at the server.
-pub fn Endpoint.resume(edit self, session: SessionId, attempt: Count, handled: Count) fails Reason {
-  claim if old @end is not none or attempt <= old @attempt {
-    fails and identical(self, old self)
-  } else {
-    @attempt == attempt and @took_count(old @outbox, handled) and succeeds == (@end is none)
-  }
-
-  // Only a greeting that's neither too late nor refused for its count can be part of a run.
-  claim @runs.behind
-    == if old @end is none and attempt > old @attempt {
-      (old self).behind_after(handled, @now)
-    } else {
-      old @runs.behind
-    }
-
-  claim if succeeds {
-    @link == :welcoming(session) and @quiet_since == @now and not @has_pinged
-  }
-
-  claim @heard_at == if succeeds { old @now } else { old @heard_at }
-  claim @prior_silence == if succeeds { 0s } else { old @prior_silence }
-
-  // A refusal says why the session ended, or else that the greeting came too late.
-  claim if @end is some(end) {
-    fails end.reason
-  } else if attempt <= old @attempt {
-    fails :superseded
-  }
-
-  claim @outbox.confirmed <= max(old @outbox.confirmed, handled)
-
-  if @end is some(end) { fail end.reason }
-
-  // A greeting that was delayed has an old count, which mustn't end a session that has moved on.
-  if attempt <= @attempt { fail :superseded }
-  @mark_unsaved()
-  @attempt = attempt
-  @take_count(handled) catch reason {
-    @stop(reason, is_from_peer: false)
-    fail reason
-  }
-
-  @hear()
-  @link = :welcoming(session)
-}
-
-// Carries on from the count that the peer gave on a new connection, or says why the session can't.
-fn Endpoint.take_count(edit self, handled: Count) fails Reason {
-  @outbox.rewind(handled) catch mismatch { fail reason_for(mismatch) }
-  if handled == @outbox.written { return }
-  stalls = @runs.add(handled, @now, @options.expire_after)
-  if stalls { fail :stalled }
 }
 
 pub fn Endpoint.send(edit self, body: [u8]) -> Count fails SendError {
@@ -637,123 +525,6 @@ fn Endpoint.next_traffic(edit self) -> Frame? {
   if @owes_ack { :ack(@handled) } else { none }
 }
 
-// At the very end of the clock, `ping_at` can't be later than the time when the peer was heard.
-fn Endpoint.is_ping_due(self) -> Bool {
-  not @has_pinged and @now > @quiet_since and @now >= @ping_at()
-}
-
-fn Endpoint.ping_at(self) -> MonotonicTime { @quiet_since + max(@options.drop_after / 2, 1us) }
-
-fn Endpoint.next_deadline(self) -> MonotonicTime {
-  if @link is :up and not @has_pinged { return @ping_at() }
-  min(@quiet_since + @options.drop_after, @expires_at())
-}
-
-pub fn Endpoint.disconnect(edit self, attempt: Count) {
-  claim if attempt != old @attempt { identical(self, old self) } else { @link is :down(_) }
-
-  if attempt == @attempt { @drop_link(:disconnected) }
-}
-
-fn Endpoint.drop_link(edit self, why: HangUp) {
-  if @link is not :down(_) {
-    @link = :down(if @end is none { why } else { :session_ended })
-  }
-}
-
-pub fn Endpoint.close(edit self) {
-  claim if old @end is none { @has_ended_here(:closed) } else { identical(self, old self) }
-
-  // The peer is told, unless there's no connection that has been greeted.
-  claim if old @link is :awaiting_welcome | :welcoming(_) | :up {
-    @link == :leaving(:closed)
-  } else if old @end is none {
-    @link == :down(:session_ended)
-  }
-
-  if @end is none { @leave(:closed) }
-}
-
-// Ends the session, and tells the peer if there's a connection that it would hear on.
-fn Endpoint.leave(edit self, reason: Reason) {
-  proved require @end is none
-
-  can_tell = @link is not :down(_) | :dialing
-  @stop(reason, is_from_peer: false)
-  if can_tell { @link = :leaving(reason) }
-}
-
-fn Endpoint.stop(edit self, reason: Reason, is_from_peer: Bool) {
-  proved require @end is none
-
-  @mark_unsaved()
-  @end = End { reason, is_from_peer }
-  @link = :down(:session_ended)
-}
-
-pub fn Endpoint.into_ending(take self) -> Ending {
-  claim (old self).ends_as(result)
-
-  End { reason, is_from_peer } = @end else panic("only a session that has ended is given up")
-  Ending { reason, is_from_peer, unconfirmed: @outbox.into_unconfirmed() }
-}
-
-pub fn Endpoint.status(self) -> Status {
-  spec held = @outbox.log[@outbox.released..]
-
-  claim result.sent == @outbox.log.size
-    and result.confirmed == @outbox.confirmed
-    and result.handled == @handled
-    and result.budget == @outbox.budget
-    and result.held_messages == held.size
-    and result.held_bytes == held.sum(message => message.size)
-
-  claim result.held_messages <= result.budget.messages and result.held_bytes <= result.budget.bytes
-  claim if @is_in_use() {
-    result.expires_at == @heard_at + (@options.expire_after - @prior_silence)
-  }
-
-  // If nothing more is heard, the session expires at the time that's shown, and not before.
-  claim every time: MonotonicTime {
-    if @end is none and time < MonotonicTime.distant_future() {
-      @expires_by(time) == (time >= result.expires_at)
-    }
-  }
-
-  claim match result.state {
-    :ended(reason) => @end is some(end) and end.reason == reason
-    :connected => @end is none and @link is :up
-    :disconnected => @end is none and @link is :down(_)
-    :connecting => @end is none and @link is not :up | :down(_)
-  }
-
-  Status {
-    state: @state(),
-    sent: @outbox.accepted,
-    confirmed: @outbox.confirmed,
-    handled: @handled,
-    budget: @outbox.budget,
-    held_messages: @outbox.held.size,
-    held_bytes: @outbox.held_bytes,
-    expires_at: @expires_at(),
-  }
-}
-
-fn Endpoint.state(self) -> State {
-  if @end is some(end) { return :ended(end.reason) }
-
-  match @link {
-    :dialing | :awaiting_welcome | :welcoming(_) => :connecting
-    :up => :connected
-    :down(_) | :leaving(_) => :disconnected
-  }
-}
-
-table reason_for(mismatch: Mismatch) -> Reason {
-  :not_held   => :message_not_held
-  :never_sent => :message_never_sent
-}
-
 // Whether this is an end that has sent and handled nothing, and starts its time at `now`.
 pub spec fn Endpoint.is_fresh(self, options: Options, now: MonotonicTime) -> Bool {
   @options == options
@@ -771,13 +542,6 @@ pub spec fn Endpoint.is_fresh(self, options: Options, now: MonotonicTime) -> Boo
     and @runs.behind.size == 0
 }
 
-pub spec fn Endpoint.is_in_use(self) -> Bool { @session is not none or @outbox.log.size > 0 }
-
-// Whether the session is still going, but the peer will have been silent for too long at `now`.
-pub spec fn Endpoint.expires_by(self, now: MonotonicTime) -> Bool {
-  @end is none and @is_in_use() and now - @heard_at + @prior_silence >= @options.expire_after
-}
-
 // Whether this is the same session as `before`, later on, with none of its past forgotten.
 pub spec fn Endpoint.continues(self, before: Endpoint) -> Bool {
   before.outbox.log.is_prefix_of(@outbox.log)
@@ -786,12 +550,6 @@ pub spec fn Endpoint.continues(self, before: Endpoint) -> Bool {
     and @attempt >= before.attempt
     and (before.session is none or @session == before.session)
     and (before.end is none or @end == before.end)
-}
-
-// Whether `ending` says how this session ended, and has every message that it still holds.
-pub spec fn Endpoint.ends_as(self, ending: Ending) -> Bool {
-  @end == End { reason: ending.reason, is_from_peer: ending.is_from_peer }
-    and @outbox.hands_back(ending.unconfirmed, @outbox.released, @outbox.log.size)
 }
 
 // Whether `error` is the right one for a message of this size that's refused.
@@ -806,43 +564,4 @@ spec fn Endpoint.explains(self, error: SendError, size: Int) -> Bool {
 // A client that has a session asks to resume it, and never opens another in its place.
 spec fn Endpoint.greeting(self) -> Frame {
   if @session is some(session) { :resume(session, @attempt, @handled) } else { :open }
-}
-
-// Whether it was this end that ended the session, and not a frame from the peer that said so.
-pub spec fn Endpoint.has_ended_here(self, reason: Reason) -> Bool {
-  @end == End { reason, is_from_peer: false }
-}
-
-// The resumptions that are behind, once the peer has resumed with `count` at `now`. One whose count
-// is refused isn't among them.
-spec fn Endpoint.behind_after(self, count: Int, now: MonotonicTime) -> [Resumption] {
-  if @outbox.released <= count < @outbox.written {
-    @runs.behind + [Resumption { count, at: now }]
-  } else {
-    @runs.behind
-  }
-}
-
-// Whether the session would stall, if the peer resumed with `count` at `now`.
-pub spec fn Endpoint.stalls_at(self, count: Int, now: MonotonicTime) -> Bool {
-  @outbox.released <= count < @outbox.written
-    and has_stalled(@behind_after(count, max(@now, now)), @options.expire_after)
-}
-
-// What has to follow when the peer resumes with `count`, if the outbox was `before`. Either the
-// session ends for the right reason, or the next message to go out is the first that was missed.
-pub spec fn Endpoint.took_count(self, before: Outbox, count: Int) -> Bool {
-  first_held = before.log.size - before.held.size + 1
-  if count + 1 < first_held {
-    @has_ended_here(:message_not_held) and @outbox.confirmed == before.confirmed
-  } else if count > before.written {
-    @has_ended_here(:message_never_sent) and @outbox.confirmed == before.confirmed
-  } else if count < before.written and has_stalled(@runs.behind, @options.expire_after) {
-    @has_ended_here(:stalled) and @outbox.confirmed == count
-  } else {
-    @end is none
-      and @outbox.cursor == count
-      and @outbox.confirmed == count
-      and @link is :up | :welcoming(_)
-  }
 }
