@@ -299,7 +299,7 @@ Of the calls that you make, on a `Client` and on each session of a `Server`:
 - **Sessions are apart.** A call about one of a Server's sessions leaves the others as they were.
 - A frame reads back from its bytes.
 
-Those are claimed of one end in src/endpoint.stet and src/saving.stet, and src/expected.stet ties
+Those are claimed of one end in src/endpoint.stet and src/endpoint/, and src/expected.stet ties
 each call to them.
 
 Of a Client and a Server together, for one session, however its frames are lost, repeated or

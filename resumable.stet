@@ -12,7 +12,7 @@ import ./src/client
 import ./src/frames
 import ./src/options
 import ./src/outbox
-import ./src/saves
+import ./src/save_format
 import ./src/server
 
 pub type Client = client.Client
@@ -44,4 +44,4 @@ pub type Ending = answers.Ending
 pub type Reason = frames.Reason
 pub type Unconfirmed = outbox.Unconfirmed
 
-pub type RestoreError = saves.RestoreError
+pub type RestoreError = save_format.RestoreError

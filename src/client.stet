@@ -6,7 +6,7 @@ import ./expected
 import ./frames { Frame, SessionId }
 import ./options { Options }
 import ./outbox { Budget, Count, Message }
-import ./saves { RestoreError }
+import ./save_format { RestoreError }
 
 pub type Client { endpoint: Endpoint }
   // Every session has the options that the user set.
@@ -47,7 +47,7 @@ pub fn Client.restore(
   away: Duration,
   options: Options = Options {},
 ) -> Client fails RestoreError {
-  claim if saves.decode_client(saved) is some((snapshot, own_budget))
+  claim if save_format.decode_client(saved) is some((snapshot, own_budget))
       and is_possible(snapshot)
       and snapshot.keeps_to(own_budget) {
     succeeds and result.endpoint.is_restored(snapshot, own_budget, options, now, away)
@@ -55,7 +55,7 @@ pub fn Client.restore(
     fails :damaged
   }
 
-  (snapshot, own_budget) = saves.decode_client(saved) else fail :damaged
+  (snapshot, own_budget) = save_format.decode_client(saved) else fail :damaged
   if not is_possible(snapshot) { fail :damaged }
   endpoint = Endpoint.restore(snapshot, own_budget, options, now, away) else fail :damaged
   Client { endpoint }
@@ -190,12 +190,12 @@ pub fn Client.save(edit self, now: MonotonicTime) -> List<u8> {
   spec wanted = expected.save(old @endpoint, now)
 
   claim identical(@endpoint, wanted.0)
-  claim saves.decode_client(result) == (wanted.1, @endpoint.own_budget())
-  claim saves.decode_client(result) is some((snapshot, _)) and is_possible(snapshot)
+  claim save_format.decode_client(result) == (wanted.1, @endpoint.own_budget())
+  claim save_format.decode_client(result) is some((snapshot, _)) and is_possible(snapshot)
 
   @endpoint.advance(now)
   snapshot = @endpoint.save()
-  saves.encode_client(snapshot, @endpoint.own_budget())
+  save_format.encode_client(snapshot, @endpoint.own_budget())
 }
 
 // Returns none until the server has welcomed this client.

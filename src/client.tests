@@ -1,7 +1,7 @@
 import sim
 import tasks
 import ./outbox { Budget, Unconfirmed }
-import ./saves { Save }
+import ./save_format { Save }
 
 const session = SessionId { high: 1, low: 2 }
 
@@ -206,6 +206,6 @@ test "a save with a good checksum is damaged if it exceeds its own budget" {
   var client = Client()
   for body in ["a", "b"] { client.send(body, at(0s)) }
   budget = each(Budget { messages: 1 }, Budget { bytes: 1 })
-  forged = saves.encode_client(client.endpoint.save(), budget)
+  forged = save_format.encode_client(client.endpoint.save(), budget)
   expect Client.restore(forged, at(0s), 0s) fails :damaged
 }

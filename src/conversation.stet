@@ -14,7 +14,7 @@ import ./expected
 import ./frames { Frame, Reason, SessionId }
 import ./options { Options }
 import ./outbox { Budget, Count, Message, Unconfirmed }
-import ./saves
+import ./save_format
 import ./server { Server, ServerConnection }
 
 // One direction, as the two applications and the network saw it.
@@ -251,7 +251,10 @@ pub fn Conversation.server_restores_another(
   now: MonotonicTime,
   away: Duration,
 ) {
-  if saves.decode_server(saved) is some((snapshot, _)) and snapshot.session == @session { return }
+  if save_format.decode_server(saved) is some((snapshot, _)) and snapshot.session == @session {
+    return
+  }
+
   @server.restore(saved, now, away) catch _ {}
 }
 

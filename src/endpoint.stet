@@ -4,8 +4,8 @@
 // A connection is known by its attempt number. Only the latest one is listened to or written to.
 // Time passes only in `advance`, which callers run before anything else.
 
-part endpoint/connecting, endpoint/ending, endpoint/receiving, endpoint/sending
-part endpoint/status, endpoint/timing, endpoint/writing, saving
+part endpoint/connecting, endpoint/ending, endpoint/keeping, endpoint/receiving, endpoint/sending
+part endpoint/snapshots, endpoint/status, endpoint/timing, endpoint/writing
 
 import ./answers { BudgetError, Ending, HangUp, Output, SendError, Sent, State, Status }
 import ./frames { Frame, Reason, SessionId }

@@ -6,7 +6,7 @@ import ./expected
 import ./frames { Frame, Reason, SessionId }
 import ./options { Options }
 import ./outbox { Budget, Count, Message }
-import ./saves { RestoreError }
+import ./save_format { RestoreError }
 
 pub type Server { options: Options, sessions: Map<SessionId, Endpoint> = Map() }
   // Every session has the options that the user set, and is kept under its own id.
@@ -307,7 +307,7 @@ pub fn Server.save(edit self, session: SessionId, now: MonotonicTime) -> List<u8
     (end, snapshot) = expected.save(before, now)
     @has_replaced(old self, session, end)
       and result is some(saved)
-      and saves.decode_server(saved) == (snapshot, end.own_budget())
+      and save_format.decode_server(saved) == (snapshot, end.own_budget())
   } else {
     result is none and identical(self, old self)
   }
@@ -315,7 +315,7 @@ pub fn Server.save(edit self, session: SessionId, now: MonotonicTime) -> List<u8
   edit endpoint = try @sessions.get(session)
   endpoint.advance(now)
   snapshot = endpoint.save()
-  saves.encode_server(snapshot, endpoint.own_budget())
+  save_format.encode_server(snapshot, endpoint.own_budget())
 }
 
 // Puts a session back from its latest save, with no connection, and returns its id. `now` is on the
@@ -326,7 +326,7 @@ pub fn Server.restore(
   now: MonotonicTime,
   away: Duration,
 ) -> ignorable SessionId fails RestoreError {
-  claim if saves.decode_server(saved) is some((snapshot, own_budget))
+  claim if save_format.decode_server(saved) is some((snapshot, own_budget))
       and snapshot.session is some(session)
       and snapshot.keeps_to(own_budget) {
     if (old @sessions).has(session) {
@@ -344,7 +344,7 @@ pub fn Server.restore(
 
   claim if fails { identical(self, old self) }
 
-  (snapshot, own_budget) = saves.decode_server(saved) else fail :damaged
+  (snapshot, own_budget) = save_format.decode_server(saved) else fail :damaged
   session = snapshot.session else fail :damaged
   endpoint = Endpoint.restore(snapshot, own_budget, @options, now, away) else fail :damaged
   if @sessions.has(session) { fail :in_use }

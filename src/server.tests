@@ -166,8 +166,8 @@ test "a save that exceeds its own budget is damaged, even if its session is in u
   var server = Server()
   _ = server.start_talking(ann)
   saved = server.save(ann, at(0s)) else panic("the server has the session")
-  (snapshot, _) = saves.decode_server(saved) else panic("a save reads back")
-  forged = saves.encode_server(snapshot, each(Budget { messages: 1 }, Budget { bytes: 1 }))
+  (snapshot, _) = save_format.decode_server(saved) else panic("a save reads back")
+  forged = save_format.encode_server(snapshot, each(Budget { messages: 1 }, Budget { bytes: 1 }))
   if each(false, true) { server = Server() }
   expect server.restore(forged, at(0s), 0s) fails :damaged
 }

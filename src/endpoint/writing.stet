@@ -95,12 +95,6 @@ pub fn Endpoint.next_output(edit self, attempt: Count) -> Output {
   :write(frame)
 }
 
-// A server's resumption is saved before it writes the welcome, but a client may have nothing to
-// write. If it were killed then, its save would take back the time that the welcome gave it.
-fn Endpoint.asks_for_save(self) -> Bool {
-  @keeping is :unsaved(_) and (@has_frame_due() or (@link is :up and @has_unsaved_welcome))
-}
-
 fn Endpoint.has_frame_due(self) -> Bool {
   match @link {
     :down(_) | :awaiting_welcome => false

@@ -1,10 +1,6 @@
-// Saving and restoring an end. Once it has been saved, it tells the peer nothing that its latest
-// save lacks.
+// Taking a snapshot of an end, and making an end from one. save_format.stet turns them into bytes.
 
 part of endpoint
-
-// A session is kept from its first save on. `handled` counts the deliveries in its latest save.
-pub type Keeping = not_kept | saved | unsaved(handled: Count)
 
 // What a save holds of an end. It has no connection and no options, and its times are ages, since
 // the next program's clock has no relation to this one's.
@@ -96,16 +92,6 @@ pub fn Endpoint.restore(
   }
 }
 
-// Call this before the change, while the count is still the one that was saved.
-fn Endpoint.mark_unsaved(edit self) {
-  if @keeping is :saved { @keeping = :unsaved(@handled) }
-}
-
-// How many deliveries a restart can't undo.
-pub fn Endpoint.handled_for_good(self) -> Count {
-  if @keeping is :unsaved(handled) { handled } else { @handled }
-}
-
 pub spec fn Snapshot.keeps_to(self, own_budget: Budget?) -> Bool {
   if own_budget is some(budget) { @outbox.fits(budget) } else { true }
 }
@@ -143,14 +129,4 @@ pub spec fn Endpoint.is_restored(
     } else {
       @end == snapshot.end and @keeping is :saved
     }
-}
-
-// Whether, since `before`, a message was queued or delivered, a connection was made, accepted or
-// welcomed, or the session ended.
-spec fn Endpoint.needs_saving_since(self, before: Endpoint) -> Bool {
-  @outbox.accepted != before.outbox.accepted
-    or @handled != before.handled
-    or @attempt != before.attempt
-    or (before.link is :awaiting_welcome and @link is :up)
-    or @end != before.end
 }
