@@ -208,7 +208,7 @@ pub fn Client.status(self) -> Status {
   @endpoint.status()
 }
 
-internal fn Client.is_unsaved(self) -> Bool { @endpoint.keeping is :unsaved(_) }
+internal fn Client.is_unsaved(self) -> Bool { @endpoint.keeping is :unsaved(_, _) }
 
 internal spec fn Client.end(self) -> Endpoint { @endpoint }
 

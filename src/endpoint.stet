@@ -55,9 +55,6 @@ pub type Endpoint {
 
   pub readonly runs: Runs = Runs(),
   pub readonly keeping: Keeping = :not_kept,
-
-  // Whether a client has been welcomed since its latest save, which still has the silence before.
-  has_unsaved_welcome: Bool = false,
 }
   // A session that has ended can only say goodbye, and stays ended.
   claim if @end is none { @link is not :leaving(_) } else { @link is :down(_) | :leaving(_) }
@@ -102,17 +99,8 @@ pub type Endpoint {
   claim every pub method { @attempt >= old @attempt }
 
   // A kept session becomes unsaved by just the changes that the peer mustn't hear of before a save.
-  claim every pub method except [save] {
-    @keeping
-      == if old @keeping is :saved and @needs_saving_since(old self) {
-        Keeping.unsaved(old @handled)
-      } else {
-        old @keeping
-      }
-  }
-
-  claim if @keeping is :unsaved(handled) { handled <= @handled }
-  claim if @keeping is :saved { not @has_unsaved_welcome }
+  claim every pub method except [save] { @keeping == @keeping_since(old self) }
+  claim if @keeping is :unsaved(handled, _) { handled <= @handled }
 
   // The outbox keeps to the budget in the options, unless the session has its own.
   claim @has_own_budget or @outbox.budget == @options.budget
@@ -133,7 +121,6 @@ pub type Endpoint {
   claim every pub method except [dial, receive, resume] { @quiet_since == old @quiet_since }
   claim every pub method except [next_output, receive] { @owes_ack == old @owes_ack }
   claim every pub method except [next_output, receive, resume] { @has_pinged == old @has_pinged }
-  claim every pub method except [receive, save] { @has_unsaved_welcome == old @has_unsaved_welcome }
   claim every pub method except [advance, close, dial, disconnect, next_output, receive, resume] {
     @link == old @link
   }
@@ -175,14 +162,14 @@ pub fn Endpoint.successor(self) -> Endpoint {
   claim if @keeping is :not_kept {
     result.keeping is :not_kept
   } else {
-    result.keeping == :unsaved(0)
+    result.keeping == :unsaved(0, false)
   }
 
   Endpoint {
     ..Endpoint(@options, @now),
     attempt: @attempt,
     link: :down(:session_ended),
-    keeping: if @keeping is :not_kept { :not_kept } else { :unsaved(0) },
+    keeping: if @keeping is :not_kept { :not_kept } else { :unsaved(0, false) },
   }
 }
 
@@ -199,7 +186,7 @@ pub spec fn Endpoint.is_fresh(self, options: Options, now: MonotonicTime) -> Boo
     and @prior_silence == 0s
     and @quiet_since == now
     and not @has_pinged
-    and not @has_unsaved_welcome
+    and @keeping is not :unsaved(_, true)
     and @runs.behind.size == 0
 }
 

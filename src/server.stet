@@ -362,7 +362,7 @@ pub fn Server.status(self, session: SessionId) -> Status? {
 pub fn Server.session_count(self) -> Size { @sessions.size }
 
 internal fn Server.is_unsaved(self, session: SessionId) -> Bool {
-  @sessions.get(session)?.keeping is some(:unsaved(_))
+  @sessions.get(session)?.keeping is some(:unsaved(_, _))
 }
 
 internal spec fn Server.end(self, session: SessionId) -> Endpoint? { @sessions.get(session) }

@@ -41,8 +41,6 @@ pub fn Endpoint.receive(edit self, attempt: Count, take frame: Frame) -> Message
       old @runs.behind
     }
 
-  claim @has_unsaved_welcome == (old @has_unsaved_welcome or (is_heard and is_welcome))
-
   // A message, an ack and a ping all confirm what they count, or end the session if it's too much.
   claim if is_heard and is_traffic {
     if claimed > old @outbox.written {
@@ -119,12 +117,11 @@ fn Endpoint.awaits(self, session: SessionId) -> Bool {
 fn Endpoint.take_welcome(edit self, session: SessionId, handled: Count) {
   proved require @link is :awaiting_welcome
 
-  @mark_unsaved()
-  @has_unsaved_welcome = true
   @hear()
   @session = session
   @link = :up
-  @take_count(handled) catch reason { @leave(reason) }
+  @take_count(handled) catch reason { return @leave(reason) }
+  @mark_welcome_unsaved()
 }
 
 fn Endpoint.take_ack(edit self, handled: Count) {

@@ -17,7 +17,7 @@ pub data Snapshot {
 } where silence >= 0s, run is none or (run is some(latest) and latest.count <= outbox.confirmed)
 
 pub fn Endpoint.save(edit self) -> Snapshot {
-  claim identical(self, Endpoint { ..old self, keeping: :saved, has_unsaved_welcome: false })
+  claim identical(self, Endpoint { ..old self, keeping: :saved })
   claim result.session == @session
     and result.attempt == @attempt
     and result.handled == @handled
@@ -33,7 +33,6 @@ pub fn Endpoint.save(edit self) -> Snapshot {
   claim result.outbox.fits(@own_budget() else @options.budget)
 
   @keeping = :saved
-  @has_unsaved_welcome = false
   may_write = @session is not none and @link is not :down(_) | :leaving(_)
 
   Snapshot {
@@ -88,7 +87,7 @@ pub fn Endpoint.restore(
     prior_silence: silence,
     quiet_since: now,
     runs: Runs.restore(snapshot.run, now, time_away),
-    keeping: if is_overdue { :unsaved(snapshot.handled) } else { :saved },
+    keeping: if is_overdue { :unsaved(snapshot.handled, false) } else { :saved },
   }
 }
 
@@ -122,10 +121,9 @@ pub spec fn Endpoint.is_restored(
     and @now == now
     and @heard_at == now
     and @prior_silence == silence
-    and not @has_unsaved_welcome
     and @link == :down(if @end is none { :disconnected } else { :session_ended })
     and if snapshot.end is none and silence >= options.expire_after {
-      @has_ended_here(:expired) and @keeping == :unsaved(@handled)
+      @has_ended_here(:expired) and @keeping == :unsaved(@handled, false)
     } else {
       @end == snapshot.end and @keeping is :saved
     }

@@ -3,8 +3,8 @@
 part of endpoint
 
 pub fn Endpoint.next_output(edit self, attempt: Count) -> Output {
-  spec must_save = old @keeping is :unsaved(_)
-    and ((old self).has_frame_due() or (old @link is :up and old @has_unsaved_welcome))
+  spec must_save = old @keeping is :unsaved(_, lacks_welcome)
+    and ((old self).has_frame_due() or (old @link is :up and lacks_welcome))
   spec is_free = attempt == old @attempt and not must_save
 
   claim if attempt != old @attempt { result == :hang_up(:displaced) and identical(self, old self) }
@@ -12,7 +12,7 @@ pub fn Endpoint.next_output(edit self, attempt: Count) -> Output {
   // While the session is unsaved, `save` takes the place of any frame, and that frame stays due.
   // After a welcome, it takes the place of a wait too.
   claim (result is :save) == (attempt == old @attempt and must_save)
-  claim if old @keeping is :unsaved(_) { result is not :write(_) and identical(self, old self) }
+  claim if old @keeping is :unsaved(_, _) { result is not :write(_) and identical(self, old self) }
   claim if is_free { (result is :write(_)) == (old self).has_frame_due() }
 
   // Messages go out in order from the cursor, each under its own number.
