@@ -190,12 +190,12 @@ pub fn Client.save(edit self, now: MonotonicTime) -> List<u8> {
   spec wanted = expected.save(old @endpoint, now)
 
   claim identical(@endpoint, wanted.0)
-  claim save_format.decode_client(result) == (wanted.1, @endpoint.own_budget())
+  claim save_format.decode_client(result) == (wanted.1, @endpoint.own_budget)
   claim save_format.decode_client(result) is some((snapshot, _)) and is_possible(snapshot)
 
   @endpoint.advance(now)
   snapshot = @endpoint.save()
-  save_format.encode_client(snapshot, @endpoint.own_budget())
+  save_format.encode_client(snapshot, @endpoint.own_budget)
 }
 
 // Returns none until the server has welcomed this client.

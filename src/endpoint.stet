@@ -32,8 +32,8 @@ pub type Endpoint {
   pub readonly link: Link = :down(:disconnected),
   pub readonly end: End? = none,
 
-  // Whether the outbox's budget is this session's own, and didn't come from the options.
-  pub readonly has_own_budget: Bool = false,
+  // A budget that was set for this session, or that a restore gave it. It outranks the options'.
+  pub readonly own_budget: Budget? = none,
 
   // How many of the peer's messages have been delivered.
   pub readonly handled: Count = 0,
@@ -103,10 +103,10 @@ pub type Endpoint {
   claim if @keeping is :unsaved(handled, _) { handled <= @handled }
 
   // The outbox keeps to the budget in the options, unless the session has its own.
-  claim @has_own_budget or @outbox.budget == @options.budget
+  claim @outbox.budget == (@own_budget else @options.budget)
   claim every pub method { @options == old @options }
   claim every pub method except [set_budget] {
-    @outbox.budget == old @outbox.budget and @has_own_budget == old @has_own_budget
+    @outbox.budget == old @outbox.budget and @own_budget == old @own_budget
   }
 
   // Each of these changes only in the methods whose own claims say how.
@@ -176,7 +176,7 @@ pub fn Endpoint.successor(self) -> Endpoint {
 // Whether this is an end that has sent and handled nothing, and starts its time at `now`.
 pub spec fn Endpoint.is_fresh(self, options: Options, now: MonotonicTime) -> Bool {
   @options == options
-    and @own_budget() is none
+    and @own_budget is none
     and @outbox.budget == options.budget
     and @end is none
     and @outbox.log.size == 0

@@ -228,32 +228,48 @@ pub fn Outbox.snapshot(self, may_write: Bool) -> OutboxSnapshot {
   }
 }
 
-// The budget is `least`, with each limit raised to what the snapshot holds if that's more.
-pub fn Outbox.restore(snapshot: OutboxSnapshot, least: Budget) -> Outbox {
-  claim result.is_restored(snapshot) and result.has_raised(least)
+pub fn OutboxSnapshot.fits_within(self, budget: Budget) -> Bool {
+  claim result == @fits(budget)
 
-  largest = Budget { messages: 1 << 56, bytes: 1 << 56 }
-  var outbox = Outbox {
-    budget: largest,
-    accepted: snapshot.released,
+  @held.size <= budget.messages and @held_bytes() <= budget.bytes
+}
+
+// Returns `least` with each limit raised to what's held, or none if it has enough room already.
+pub fn OutboxSnapshot.room_beyond(self, least: Budget) -> Budget? {
+  claim (result is none) == @fits(least)
+
+  if @fits_within(least) { return none }
+  Budget { messages: max(least.messages, @held.size), bytes: max(least.bytes, @held_bytes()) }
+}
+
+fn OutboxSnapshot.held_bytes(self) -> Size {
+  claim result == @held.sum(message => message.size)
+
+  var total: Size = 0
+  for body in @held {
+    total = Size.of(total + body.size) else panic("the messages are all in memory at once")
+  }
+
+  total
+}
+
+pub fn Outbox.restore(snapshot: OutboxSnapshot, budget: Budget) -> Outbox {
+  proved require snapshot.fits(budget)
+
+  claim result.is_restored(snapshot) and result.budget == budget
+
+  Outbox {
+    budget,
+    held: Deque.of(snapshot.held),
+    held_bytes: snapshot.held_bytes(),
+    most_held: snapshot.held.size,
+    accepted: snapshot.accepted,
     confirmed: snapshot.confirmed,
     released: snapshot.released,
-    cursor: snapshot.released,
-    written: snapshot.released,
-    log: proof_only(range_list(0, snapshot.released).map(_ => Message())),
+    cursor: snapshot.cursor,
+    written: snapshot.written,
+    log: proof_only(range_list(0, snapshot.released).map(_ => Message()) + snapshot.held),
   }
-
-  for body in snapshot.held {
-    if not outbox.has_room(body.size) { panic("whatever fits in memory fits the largest budget") }
-    outbox.push(body)
-  }
-
-  budget = Budget {
-    messages: max(least.messages, outbox.held.size),
-    bytes: max(least.bytes, outbox.held_bytes),
-  }
-
-  Outbox { ..outbox, budget, cursor: snapshot.cursor, written: snapshot.written }
 }
 
 // Gives up every message that's still held, oldest first.

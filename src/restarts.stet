@@ -108,7 +108,7 @@ fn Program.undergo(edit self, event: Event) {
     :set_budget(budget) => @end.set_budget(budget) catch _ {}
     :save => {
       @save = @end.save()
-      @saved_budget = @end.own_budget()
+      @saved_budget = @end.own_budget
     }
   }
 }

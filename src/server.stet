@@ -307,7 +307,7 @@ pub fn Server.save(edit self, session: SessionId, now: MonotonicTime) -> List<u8
     (end, snapshot) = expected.save(before, now)
     @has_replaced(old self, session, end)
       and result is some(saved)
-      and save_format.decode_server(saved) == (snapshot, end.own_budget())
+      and save_format.decode_server(saved) == (snapshot, end.own_budget)
   } else {
     result is none and identical(self, old self)
   }
@@ -315,7 +315,7 @@ pub fn Server.save(edit self, session: SessionId, now: MonotonicTime) -> List<u8
   edit endpoint = try @sessions.get(session)
   endpoint.advance(now)
   snapshot = endpoint.save()
-  save_format.encode_server(snapshot, endpoint.own_budget())
+  save_format.encode_server(snapshot, endpoint.own_budget)
 }
 
 // Puts a session back from its latest save, with no connection, and returns its id. `now` is on the

@@ -61,19 +61,19 @@ pub fn Endpoint.set_budget(edit self, budget: Budget) fails BudgetError {
   } else if before.held_messages > budget.messages or before.held_bytes > budget.bytes {
     fails :over_budget
   } else {
-    succeeds and @own_budget() == budget and @status() == Status { ..before, budget }
+    succeeds and @own_budget == budget and @status() == Status { ..before, budget }
   }
 
   // Nothing else changes, so it costs no message, connection or time, and the peer can't tell.
   claim if succeeds {
-    identical(self, Endpoint { ..old self, outbox: @outbox, has_own_budget: true })
+    identical(self, Endpoint { ..old self, outbox: @outbox, own_budget: budget })
   } else {
     identical(self, old self)
   }
 
   if @end is some(end) { fail :ended(end.reason) }
   if not @outbox.set_budget(budget) { fail :over_budget }
-  @has_own_budget = true
+  @own_budget = budget
 }
 
 // Whether `error` is the right one for a message of this size that's refused.

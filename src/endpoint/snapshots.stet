@@ -30,7 +30,7 @@ pub fn Endpoint.save(edit self) -> Snapshot {
     == @outbox.snapshot(@session is not none and @status().state is :connecting | :connected)
 
   // Whatever budgets were set, the save keeps to its own, and the same options needn't raise it.
-  claim result.outbox.fits(@own_budget() else @options.budget)
+  claim result.outbox.fits(@own_budget else @options.budget)
 
   @keeping = :saved
   may_write = @session is not none and @link is not :down(_) | :leaving(_)
@@ -46,11 +46,6 @@ pub fn Endpoint.save(edit self) -> Snapshot {
   }
 }
 
-// This is saved beside the snapshot, whose messages may not fit the budget in the options.
-pub fn Endpoint.own_budget(self) -> Budget? {
-  if @has_own_budget { @outbox.budget } else { none }
-}
-
 // Returns none if the snapshot's messages don't fit its own budget, which no end would save. If it
 // has none, and they don't fit the one in the options, it gets its own with just enough room.
 pub fn Endpoint.restore(
@@ -63,9 +58,9 @@ pub fn Endpoint.restore(
   claim (result is not none) == snapshot.keeps_to(own_budget)
   claim if result is some(end) { end.is_restored(snapshot, own_budget, options, now, away) }
 
-  outbox = Outbox.restore(snapshot.outbox, own_budget else options.budget)
-  if own_budget is some(budget) and outbox.budget != budget { return none }
-  has_own_budget = own_budget is not none or outbox.budget != options.budget
+  if own_budget is some(budget) and not snapshot.outbox.fits_within(budget) { return none }
+  restored_budget = own_budget else snapshot.outbox.room_beyond(options.budget)
+  outbox = Outbox.restore(snapshot.outbox, restored_budget else options.budget)
 
   time_away = max(away, 0s)
   has_started = snapshot.session is not none or outbox.accepted > 0
@@ -80,7 +75,7 @@ pub fn Endpoint.restore(
     attempt: snapshot.attempt,
     link: :down(if end is none { :disconnected } else { :session_ended }),
     end,
-    has_own_budget,
+    own_budget: restored_budget,
     handled: snapshot.handled,
     now,
     heard_at: now,
@@ -113,9 +108,9 @@ pub spec fn Endpoint.is_restored(
     and @handled == snapshot.handled
     and @outbox.is_restored(snapshot.outbox)
     and (if own_budget is none and not snapshot.outbox.fits(options.budget) {
-      @outbox.has_raised(options.budget) and @own_budget() == @outbox.budget
+      @outbox.has_raised(options.budget) and @own_budget == @outbox.budget
     } else {
-      @outbox.budget == (own_budget else options.budget) and @own_budget() == own_budget
+      @outbox.budget == (own_budget else options.budget) and @own_budget == own_budget
     })
     and @runs.is_restored(snapshot.run, now, passed)
     and @now == now
