@@ -47,18 +47,15 @@ pub fn Client.restore(
   away: Duration,
   options: Options = Options {},
 ) -> Client fails RestoreError {
-  claim if save_format.decode_client(saved) is some((snapshot, own_budget))
-      and is_possible(snapshot)
-      and snapshot.keeps_to(own_budget) {
-    succeeds and result.endpoint.is_restored(snapshot, own_budget, options, now, away)
+  claim if save_format.decode(:client, saved) is some(save) and is_possible(save.snapshot) {
+    succeeds and result.endpoint.is_restored(save, options, now, away)
   } else {
     fails :damaged
   }
 
-  (snapshot, own_budget) = save_format.decode_client(saved) else fail :damaged
-  if not is_possible(snapshot) { fail :damaged }
-  endpoint = Endpoint.restore(snapshot, own_budget, options, now, away) else fail :damaged
-  Client { endpoint }
+  save = save_format.decode(:client, saved) else fail :damaged
+  if not is_possible(save.snapshot) { fail :damaged }
+  Client { endpoint: Endpoint.restore(save, options, now, away) }
 }
 
 // No client writes or handles a message before its first welcome.
@@ -190,12 +187,11 @@ pub fn Client.save(edit self, now: MonotonicTime) -> List<u8> {
   spec wanted = expected.save(old @endpoint, now)
 
   claim identical(@endpoint, wanted.0)
-  claim save_format.decode_client(result) == (wanted.1, @endpoint.own_budget)
-  claim save_format.decode_client(result) is some((snapshot, _)) and is_possible(snapshot)
+  claim save_format.decode(:client, result) == wanted.1
+  claim save_format.decode(:client, result) is some(save) and is_possible(save.snapshot)
 
   @endpoint.advance(now)
-  snapshot = @endpoint.save()
-  save_format.encode_client(snapshot, @endpoint.own_budget)
+  save_format.encode(:client, @endpoint.save())
 }
 
 // Returns none until the server has welcomed this client.

@@ -1,7 +1,7 @@
 import sim
 import tasks
 import ./outbox { Budget, Unconfirmed }
-import ./save_format { Save }
+import ./save_format { Layout }
 
 const session = SessionId { high: 1, low: 2 }
 
@@ -198,7 +198,7 @@ test "a save with a good checksum is damaged if no client could have made it" {
   var client = Client()
   connection = client.connect_and_be_welcomed(at(0s))
   _ = client.receive(connection, :message(1, ['x'], 0), at(0s))
-  forged = Save.client(Snapshot { ..client.endpoint.save(), session: none }).encode()
+  forged = Layout.client(Snapshot { ..client.endpoint.save().snapshot, session: none }).encode()
   expect Client.restore(forged, at(0s), 0s) fails :damaged
 }
 
@@ -206,6 +206,6 @@ test "a save with a good checksum is damaged if it exceeds its own budget" {
   var client = Client()
   for body in ["a", "b"] { client.send(body, at(0s)) }
   budget = each(Budget { messages: 1 }, Budget { bytes: 1 })
-  forged = save_format.encode_client(client.endpoint.save(), budget)
+  forged = Layout.client_with_budget(client.endpoint.save().snapshot, budget).encode()
   expect Client.restore(forged, at(0s), 0s) fails :damaged
 }

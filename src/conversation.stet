@@ -251,10 +251,7 @@ pub fn Conversation.server_restores_another(
   now: MonotonicTime,
   away: Duration,
 ) {
-  if save_format.decode_server(saved) is some((snapshot, _)) and snapshot.session == @session {
-    return
-  }
-
+  if save_format.decode(:server, saved)?.snapshot.session == @session { return }
   @server.restore(saved, now, away) catch _ {}
 }
 

@@ -6,7 +6,7 @@
 // say that the time can't be got around.
 
 import ./answers { BudgetError, Output, SendError, Sent }
-import ./endpoint { Endpoint, Snapshot }
+import ./endpoint { Endpoint, Save }
 import ./frames { Frame, Reason, SessionId }
 import ./outbox { Budget, Count, Message }
 
@@ -113,13 +113,13 @@ pub fn close(before: Endpoint, now: MonotonicTime) -> Endpoint {
   end
 }
 
-pub fn save(before: Endpoint, now: MonotonicTime) -> (Endpoint, Snapshot) {
+pub fn save(before: Endpoint, now: MonotonicTime) -> (Endpoint, Save) {
   claim is_on_time(before, result.0, now)
-  claim is_over(before, now) == (result.1.end is not none)
+  claim is_over(before, now) == (result.1.snapshot.end is not none)
 
   var end = advance(before, now)
-  snapshot = end.save()
-  (end, snapshot)
+  saved = end.save()
+  (end, saved)
 }
 
 // Whether the session has ended, or ought to have by `now`.

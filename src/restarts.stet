@@ -5,7 +5,7 @@
 // reordered, and they outlive the program that wrote them. Each application stores its own state
 // with each save, so a restart takes that back too.
 
-import ./endpoint { End, Endpoint, Snapshot }
+import ./endpoint { End, Endpoint, Save, Snapshot }
 import ./frames { Frame, SessionId }
 import ./options { Options }
 import ./outbox { Budget, Count, Message, Unconfirmed }
@@ -19,10 +19,9 @@ pub type Event =
   | set_budget(Budget)
   | save
 
-type Program { end: Endpoint, save: Snapshot? = none, saved_budget: Budget? = none }
-  claim if @save is some(save) { is_behind(save, @end) } else { @end.keeping is :not_kept }
+type Program { end: Endpoint, save: Save? = none }
+  claim if @save is some(save) { is_behind(save.snapshot, @end) } else { @end.keeping is :not_kept }
   claim if @end.link is :up | :welcoming(_) { @end.session is not none }
-  claim if @save is some(save) { save.keeps_to(@saved_budget) }
 
 // While an end is saved, its save has each message that it could write, marked as written.
 spec fn is_behind(save: Snapshot, end: Endpoint) -> Bool {
@@ -58,7 +57,8 @@ pub type Direction {
     @sender.end.outbox.log[index] == @sent[index]
   }
   claim if @sender.save is some(save) {
-    every index, body in save.outbox.held { body == @sent.get(save.outbox.released + index) }
+    outbox = save.snapshot.outbox
+    every index, body in outbox.held { body == @sent.get(outbox.released + index) }
   }
 
   // No message leaves unless the sender's latest save has it, marked as written.
@@ -68,7 +68,7 @@ pub type Direction {
     }
   }
   claim @delivered.size <= @reached <= @sender.end.outbox.written
-  claim if @sender.save is some(save) { @reached <= save.outbox.written }
+  claim if @sender.save is some(save) { @reached <= save.snapshot.outbox.written }
 
   // No message is confirmed unless the receiver's latest save has its delivery.
   claim @receiver.end.handled == @delivered.size
@@ -80,13 +80,13 @@ pub type Direction {
   claim @returned.size == 0 or @sender.end.end is not none
 
   // So the sender never finds that its peer has a message which it doesn't remember writing.
-  claim not is_caught_out(@sender.end.end) and not is_caught_out(@sender.save?.end)
+  claim not is_caught_out(@sender.end.end) and not is_caught_out(@sender.save?.snapshot.end)
 
 spec fn is_caught_out(end: End?) -> Bool {
   end == End { reason: :message_never_sent, is_from_peer: false }
 }
 
-spec fn Program.lasting_deliveries(self) -> Int { @save?.handled else @end.handled }
+spec fn Program.lasting_deliveries(self) -> Int { @save?.snapshot.handled else @end.handled }
 
 fn Program.new(
   is_client: Bool,
@@ -106,10 +106,7 @@ fn Program.undergo(edit self, event: Event) {
     :disconnect(attempt) => @end.disconnect(attempt)
     :close => @end.close()
     :set_budget(budget) => @end.set_budget(budget) catch _ {}
-    :save => {
-      @save = @end.save()
-      @saved_budget = @end.own_budget
-    }
+    :save => @save = @end.save()
   }
 }
 
@@ -135,14 +132,14 @@ fn Program.accept(edit self, greeting: Frame) -> Frame? {
   none
 }
 
-// Returns the save that it restored, if it had one.
+// Returns the snapshot that it restored, if it had a save.
 fn Program.restart(edit self, options: Options, now: MonotonicTime, away: Duration) -> Snapshot? {
   // No budget that's set, and no options, can lock a program out of its own save.
   claim if old @save is not none { result is not none }
 
   save = copy try @save
-  @end = try Endpoint.restore(save, @saved_budget, options, now, away)
-  save
+  @end = Endpoint.restore(save, options, now, away)
+  save.snapshot
 }
 
 pub fn Direction.new(
@@ -185,9 +182,9 @@ pub fn Direction.sender_takes_ending(edit self) {
 
 // The application forgets an ending only if that came after the save.
 pub fn Direction.sender_restarts(edit self, options: Options, now: MonotonicTime, away: Duration) {
-  save = @sender.restart(options, now, away) else return
-  @sent.truncate(save.outbox.accepted)
-  if save.end is none { @returned.clear() }
+  snapshot = @sender.restart(options, now, away) else return
+  @sent.truncate(snapshot.outbox.accepted)
+  if snapshot.end is none { @returned.clear() }
 }
 
 pub fn Direction.receiver_undergoes(edit self, event: Event) { @receiver.undergo(event) }
@@ -216,6 +213,6 @@ pub fn Direction.receiver_restarts(
   now: MonotonicTime,
   away: Duration,
 ) {
-  save = @receiver.restart(options, now, away) else return
-  @delivered.truncate(save.handled)
+  snapshot = @receiver.restart(options, now, away) else return
+  @delivered.truncate(snapshot.handled)
 }

@@ -304,18 +304,17 @@ fn Server.find_finished(edit self, now: MonotonicTime) -> List<SessionId> {
 // session is kept, and `next_output` asks for a save when it needs one.
 pub fn Server.save(edit self, session: SessionId, now: MonotonicTime) -> List<u8>? {
   claim if (old @sessions).get(session) is some(before) {
-    (end, snapshot) = expected.save(before, now)
+    (end, save) = expected.save(before, now)
     @has_replaced(old self, session, end)
       and result is some(saved)
-      and save_format.decode_server(saved) == (snapshot, end.own_budget)
+      and save_format.decode(:server, saved) == save
   } else {
     result is none and identical(self, old self)
   }
 
   edit endpoint = try @sessions.get(session)
   endpoint.advance(now)
-  snapshot = endpoint.save()
-  save_format.encode_server(snapshot, endpoint.own_budget)
+  save_format.encode(:server, endpoint.save())
 }
 
 // Puts a session back from its latest save, with no connection, and returns its id. `now` is on the
@@ -326,16 +325,15 @@ pub fn Server.restore(
   now: MonotonicTime,
   away: Duration,
 ) -> ignorable SessionId fails RestoreError {
-  claim if save_format.decode_server(saved) is some((snapshot, own_budget))
-      and snapshot.session is some(session)
-      and snapshot.keeps_to(own_budget) {
+  claim if save_format.decode(:server, saved) is some(save)
+      and save.snapshot.session is some(session) {
     if (old @sessions).has(session) {
       fails :in_use
     } else {
       succeeds
         and result == session
         and @sessions.get(session) is some(end)
-        and end.is_restored(snapshot, own_budget, @options, now, away)
+        and end.is_restored(save, @options, now, away)
         and @has_replaced(old self, session, end)
     }
   } else {
@@ -344,11 +342,10 @@ pub fn Server.restore(
 
   claim if fails { identical(self, old self) }
 
-  (snapshot, own_budget) = save_format.decode_server(saved) else fail :damaged
-  session = snapshot.session else fail :damaged
-  endpoint = Endpoint.restore(snapshot, own_budget, @options, now, away) else fail :damaged
+  save = save_format.decode(:server, saved) else fail :damaged
+  session = save.snapshot.session else fail :damaged
   if @sessions.has(session) { fail :in_use }
-  @sessions[session] = endpoint
+  @sessions[session] = Endpoint.restore(save, @options, now, away)
   session
 }
 

@@ -1,6 +1,7 @@
 import sim
 import tasks
 import ./outbox { Budget }
+import ./save_format { Layout }
 
 const ann = SessionId { high: 0, low: 1 }
 const bo = SessionId { high: 0, low: 2 }
@@ -166,8 +167,9 @@ test "a save that exceeds its own budget is damaged, even if its session is in u
   var server = Server()
   _ = server.start_talking(ann)
   saved = server.save(ann, at(0s)) else panic("the server has the session")
-  (snapshot, _) = save_format.decode_server(saved) else panic("a save reads back")
-  forged = save_format.encode_server(snapshot, each(Budget { messages: 1 }, Budget { bytes: 1 }))
+  save = save_format.decode(:server, saved) else panic("a save reads back")
+  budget = each(Budget { messages: 1 }, Budget { bytes: 1 })
+  forged = Layout.server_with_budget(save.snapshot, budget).encode()
   if each(false, true) { server = Server() }
   expect server.restore(forged, at(0s), 0s) fails :damaged
 }

@@ -1,9 +1,9 @@
-// Taking a snapshot of an end, and making an end from one. save_format.stet turns them into bytes.
+// What's in an end's save, and making an end from one. save_format.stet turns it into bytes.
 
 part of endpoint
 
-// What a save holds of an end. It has no connection and no options, and its times are ages, since
-// the next program's clock has no relation to this one's.
+// How far a session has got. It has no connection and no options, and its times are ages, since the
+// next program's clock has no relation to this one's.
 pub data Snapshot {
   session: SessionId?,
   attempt: Count,
@@ -16,26 +16,44 @@ pub data Snapshot {
   silence: Duration,
 } where silence >= 0s, run is none or (run is some(latest) and latest.count <= outbox.confirmed)
 
-pub fn Endpoint.save(edit self) -> Snapshot {
+// All that an end is restored from.
+pub type Save { pub readonly snapshot: Snapshot, pub readonly own_budget: Budget? }
+  claim @snapshot.keeps_to(@own_budget)
+
+// Returns none if the messages don't fit the budget, which no end would save.
+pub fn Save.of(take snapshot: Snapshot, own_budget: Budget?) -> Save? {
+  claim (result is not none) == (old snapshot).keeps_to(own_budget)
+  claim if result is some(save) {
+    save.snapshot == old snapshot and save.own_budget == own_budget
+  }
+
+  if own_budget is some(budget) and not snapshot.outbox.fits_within(budget) { return none }
+  Save { snapshot, own_budget }
+}
+
+pub fn Save.into_snapshot(take self) -> Snapshot { @snapshot }
+
+pub fn Endpoint.save(edit self) -> Save {
   claim identical(self, Endpoint { ..old self, keeping: :saved })
-  claim result.session == @session
-    and result.attempt == @attempt
-    and result.handled == @handled
-    and result.end == @end
-    and result.silence == @now - @heard_at + @prior_silence
-    and result.run == @runs.snapshot(@now)
+  claim result.own_budget == @own_budget
+  claim result.snapshot.session == @session
+    and result.snapshot.attempt == @attempt
+    and result.snapshot.handled == @handled
+    and result.snapshot.end == @end
+    and result.snapshot.silence == @now - @heard_at + @prior_silence
+    and result.snapshot.run == @runs.snapshot(@now)
 
   // If it had an id and was connecting or connected, all of its messages count as written.
-  claim result.outbox
+  claim result.snapshot.outbox
     == @outbox.snapshot(@session is not none and @status().state is :connecting | :connected)
 
   // Whatever budgets were set, the save keeps to its own, and the same options needn't raise it.
-  claim result.outbox.fits(@own_budget else @options.budget)
+  claim result.snapshot.outbox.fits(@own_budget else @options.budget)
 
   @keeping = :saved
   may_write = @session is not none and @link is not :down(_) | :leaving(_)
 
-  Snapshot {
+  snapshot = Snapshot {
     session: @session,
     attempt: @attempt,
     handled: @handled,
@@ -44,23 +62,23 @@ pub fn Endpoint.save(edit self) -> Snapshot {
     run: @runs.snapshot(@now),
     silence: @silence_at(@now),
   }
+
+  Save { snapshot, own_budget: @own_budget }
 }
 
-// Returns none if the snapshot's messages don't fit its own budget, which no end would save. If it
-// has none, and they don't fit the one in the options, it gets its own with just enough room.
+// If the save has no budget of its own, and its messages don't fit the one in the options, it gets
+// one with just enough room. So no options can lock a program out of its save.
 pub fn Endpoint.restore(
-  snapshot: Snapshot,
-  own_budget: Budget?,
+  save: Save,
   options: Options,
   now: MonotonicTime,
   away: Duration,
-) -> Endpoint? {
-  claim (result is not none) == snapshot.keeps_to(own_budget)
-  claim if result is some(end) { end.is_restored(snapshot, own_budget, options, now, away) }
+) -> Endpoint {
+  claim result.is_restored(save, options, now, away)
 
-  if own_budget is some(budget) and not snapshot.outbox.fits_within(budget) { return none }
-  restored_budget = own_budget else snapshot.outbox.room_beyond(options.budget)
-  outbox = Outbox.restore(snapshot.outbox, restored_budget else options.budget)
+  snapshot = save.snapshot
+  own_budget = save.own_budget else snapshot.outbox.room_beyond(options.budget)
+  outbox = Outbox.restore(snapshot.outbox, own_budget else options.budget)
 
   time_away = max(away, 0s)
   has_started = snapshot.session is not none or outbox.accepted > 0
@@ -75,7 +93,7 @@ pub fn Endpoint.restore(
     attempt: snapshot.attempt,
     link: :down(if end is none { :disconnected } else { :session_ended }),
     end,
-    own_budget: restored_budget,
+    own_budget,
     handled: snapshot.handled,
     now,
     heard_at: now,
@@ -86,19 +104,19 @@ pub fn Endpoint.restore(
   }
 }
 
-pub spec fn Snapshot.keeps_to(self, own_budget: Budget?) -> Bool {
+spec fn Snapshot.keeps_to(self, own_budget: Budget?) -> Bool {
   if own_budget is some(budget) { @outbox.fits(budget) } else { true }
 }
 
-// Whether this is the end that `snapshot` holds, once the program has been `away`.
+// Whether this is the end that `save` holds, once the program has been `away`.
 pub spec fn Endpoint.is_restored(
   self,
-  snapshot: Snapshot,
-  own_budget: Budget?,
+  save: Save,
   options: Options,
   now: MonotonicTime,
   away: Duration,
 ) -> Bool {
+  Save { snapshot, own_budget } = save
   passed = if away < 0s { 0s } else { away }
   silence = if @is_in_use() { snapshot.silence + passed } else { 0s }
 
