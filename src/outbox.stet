@@ -253,14 +253,13 @@ fn OutboxSnapshot.held_bytes(self) -> Size {
   total
 }
 
-pub fn Outbox.restore(snapshot: OutboxSnapshot, budget: Budget) -> Outbox {
+pub fn Outbox.restore(take snapshot: OutboxSnapshot, budget: Budget) -> Outbox {
   proved require snapshot.fits(budget)
 
-  claim result.is_restored(snapshot) and result.budget == budget
+  claim result.is_restored(old snapshot) and result.budget == budget
 
   Outbox {
     budget,
-    held: Deque.of(snapshot.held),
     held_bytes: snapshot.held_bytes(),
     most_held: snapshot.held.size,
     accepted: snapshot.accepted,
@@ -269,6 +268,7 @@ pub fn Outbox.restore(snapshot: OutboxSnapshot, budget: Budget) -> Outbox {
     cursor: snapshot.cursor,
     written: snapshot.written,
     log: proof_only(range_list(0, snapshot.released).map(_ => Message()) + snapshot.held),
+    held: Deque.of(snapshot.held),
   }
 }
 

@@ -69,14 +69,14 @@ pub fn Endpoint.save(edit self) -> Save {
 // If the save has no budget of its own, and its messages don't fit the one in the options, it gets
 // one with just enough room. So no options can lock a program out of its save.
 pub fn Endpoint.restore(
-  save: Save,
+  take save: Save,
   options: Options,
   now: MonotonicTime,
   away: Duration,
 ) -> Endpoint {
-  claim result.is_restored(save, options, now, away)
+  claim result.is_restored(old save, options, now, away)
 
-  snapshot = save.snapshot
+  snapshot = take save.snapshot
   own_budget = save.own_budget else snapshot.outbox.room_beyond(options.budget)
   outbox = Outbox.restore(snapshot.outbox, own_budget else options.budget)
 
