@@ -1,9 +1,10 @@
 // This file is only here for its proof, which kills two real ends and restores their latest saves.
 //
 // A Direction follows one direction of a session, and either end may be the sender. Its claims hold
-// after any calls of its methods, in any order. As in proved.stet, frames may be lost, repeated and
-// reordered, and they outlive the program that wrote them. Each application stores its own state
-// with each save, so a restart takes that back too.
+// after any calls of its methods, in any order. The network keeps every frame that was written, and
+// a read picks any of them. So frames may be lost, repeated and reordered, and they outlive the
+// program that wrote them. Each application stores its own state with each save, so a restart takes
+// that back too.
 
 import ./endpoint { End, Endpoint, Save, Snapshot }
 import ./frames { Frame, SessionId }
