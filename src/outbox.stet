@@ -231,7 +231,13 @@ pub fn Outbox.snapshot(self, may_write: Bool) -> OutboxSnapshot {
 pub fn OutboxSnapshot.fits_within(self, budget: Budget) -> Bool {
   claim result == @fits(budget)
 
-  @held.size <= budget.messages and @held_bytes() <= budget.bytes
+  var bytes_left = budget.bytes
+  for body in @held {
+    if body.size > bytes_left { return false }
+    bytes_left -= body.size
+  }
+
+  @held.size <= budget.messages
 }
 
 // Returns `least` with each limit raised to what's held, or none if it has enough room already.

@@ -28,9 +28,9 @@ pub RestoreError is Shown {
 }
 
 pub fn encode(role: Role, take save: Save) -> List<u8> {
-  claim every reader: Role {
-    decode(reader, result) == if reader == role { some(old save) } else { none }
-  }
+  spec other = if role is :client { Role.server } else { Role.client }
+
+  claim decode(role, result) == old save and decode(other, result) is none
 
   own_budget = save.own_budget
   snapshot = save.into_snapshot()
