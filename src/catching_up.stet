@@ -69,10 +69,23 @@ fn Conversation.welcome(edit self, now: MonotonicTime) -> ServerConnection? {
   claim identical(@client, old @client) and identical(@up, old @up)
   claim @down.has_moved(old @down, frames: 1, delivered: 0)
 
-  far = try @server_accepts(@up.frames[@up.frames.size - 1], @session, now)
+  far = try @accept_greeting(now)
   @save_welcome(far, now)
   @write_welcome(far, now)
   far
+}
+
+fn Conversation.accept_greeting(edit self, now: MonotonicTime) -> ServerConnection? {
+  proved require @can_resume(now) and @has_newest_greeting()
+
+  claim result is some(far) and @owes_welcome(far, now)
+  claim identical(self, Conversation { ..old self, server: @server })
+
+  // The greeting's count is one that the server can carry on from.
+  prove @server.end(@session) is some(end)
+    and end.outbox.released <= @down.delivered.size <= end.outbox.written
+
+  @server_accepts(@up.frames[@up.frames.size - 1], @session, now)
 }
 
 fn Conversation.save_welcome(edit self, far: ServerConnection, now: MonotonicTime) {
