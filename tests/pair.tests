@@ -1,4 +1,4 @@
-// A client and a server with a connection between them, for the tests of saves and budgets.
+// A client and a server with a connection between them, which most of the tests here share.
 
 import resumable { Client, ClientConnection, Frame, Message, Output, Server, ServerConnection }
 import resumable { Budget, Ending, Options, Sent, SessionId, Status }
@@ -24,8 +24,10 @@ pub data Pair {
 }
 
 // Opens a session at 0s.
-pub fn Pair.new(options: Options = Options {}) -> Pair {
-  var client = Client(options), server = Server(options), now = at(0s)
+pub fn Pair.new(options: Options = Options {}) -> Pair { Pair.between(options, options) }
+
+pub fn Pair.between(at_client: Options, at_server: Options) -> Pair {
+  var client = Client(at_client), server = Server(at_server), now = at(0s)
   near = client.connect(now)
   far = server.accept(written(client.next_output(near, now)), session, now).connection
   var pair = Pair { client, server, near, far, now }
@@ -35,7 +37,11 @@ pub fn Pair.new(options: Options = Options {}) -> Pair {
 
 pub fn written(output: Output) -> Frame {
   :write(frame) = output else panic("there's nothing to write")
-  frame
+  over_the_wire(frame)
+}
+
+pub fn over_the_wire(frame: Frame) -> Frame {
+  Frame.decode(frame.encode()) else panic("a frame reads back")
 }
 
 pub fn Pair.send(edit self, side: Side, body: Str) -> ignorable Size {
