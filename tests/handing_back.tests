@@ -207,18 +207,10 @@ test "a message that I send again is in a stored save before it leaves my state"
 }
 
 fn Program.send(edit self, body: Str, may_evict: Bool) {
-  if may_evict {
-    sent = match @side {
-      :client => @pair.client.send_evicting(body, @pair.now) catch _ { return }
-      :server => @pair.server.send_evicting(session, body, @pair.now) catch _ { return }
-    }
-
-    if not sent.evicted.is_empty() {
-      @get_back(sent.evicted)
-      @take_steps(1)
-    }
-  } else {
-    _ = @pair.send(@side, body) catch _ { return }
+  evicted = @pair.try_send(@side, body, may_evict) else return
+  if not evicted.is_empty() {
+    @get_back(evicted)
+    @take_steps(1)
   }
 
   @unstored.push(copy body.bytes)

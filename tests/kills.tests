@@ -4,7 +4,7 @@
 import random
 import resumable { Budget, ClientConnection, Frame, Message, Options, Output, Reason }
 import resumable { ServerConnection, Unconfirmed }
-import ./pair { Pair, Side, at, session, spare }
+import ./pair { Pair, Side, at, spare }
 
 // The small budget makes evictions likely.
 const options = Options { budget: Budget { messages: 6 }, drop_after: 10s, expire_after: 40s }
@@ -82,17 +82,8 @@ fn World.send(edit self, side: Side, may_evict: Bool) {
   if @is_over(side) { return }
   @serial += 1
   body = "{@serial}"
-  if may_evict {
-    sent = match side {
-      :client => @pair.client.send_evicting(body, @pair.now) catch _ { return }
-      :server => @pair.server.send_evicting(session, body, @pair.now) catch _ { return }
-    }
-
-    @program(side).record.returned += sent.evicted
-  } else {
-    _ = @pair.send(side, body) catch _ { return }
-  }
-
+  evicted = @pair.try_send(side, body, may_evict) else return
+  @program(side).record.returned += evicted
   @program(side).record.sent.push(copy body.bytes)
 }
 

@@ -1,7 +1,7 @@
 // A client and a server with a connection between them, which most of the tests here share.
 
 import resumable { Client, ClientConnection, Frame, Message, Output, Server, ServerConnection }
-import resumable { Budget, Ending, Options, Sent, SessionId, Status }
+import resumable { Budget, Ending, Options, Sent, SessionId, Status, Unconfirmed }
 
 pub const session = SessionId { high: 0, low: 1 }
 pub const spare = SessionId { high: 0, low: 2 }
@@ -56,6 +56,16 @@ pub fn Pair.send_evicting(edit self, side: Side, body: Str) -> Sent {
     :client => @client.send_evicting(body, @now)
     :server => @server.send_evicting(session, body, @now)
   }
+}
+
+// Returns the messages that were evicted, or none if this one is refused.
+pub fn Pair.try_send(edit self, side: Side, body: Str, may_evict: Bool) -> List<Unconfirmed>? {
+  if may_evict {
+    return (@send_evicting(side, body) catch _ { return none }).evicted
+  }
+
+  _ = @send(side, body) catch _ { return none }
+  []
 }
 
 pub fn Pair.set_budget(edit self, side: Side, budget: Budget) {

@@ -1,11 +1,9 @@
 // A real server has a task for each connection, and they all share one Server.
 
-import resumable { Frame, Message, Server, ServerConnection, SessionId }
+import resumable { Frame, Message, Server, ServerConnection }
 import sim
 import tasks
-
-const session = SessionId { high: 0, low: 1 }
-const spare = SessionId { high: 0, low: 2 }
+import ./pair { session, spare }
 
 type Host { server: Server = Server(), inbox: List<Message> = [], newest: Size = 0 }
 
