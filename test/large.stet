@@ -1,28 +1,10 @@
 // Runs a long conversation, a large replay, a stall, a crowd of sessions, restarts and changes of
 // budget, and times each.
 
-import resumable { Budget, Client, ClientConnection, Frame, Options, Server, ServerConnection }
-import resumable { SessionId }
-
-type Link { at_client: ClientConnection, at_server: ServerConnection }
+import resumable { Budget, Client, Frame, Options, Server, SessionId }
+import ./links { connect }
 
 fn over_the_wire(frame: Frame) -> Frame { Frame.decode(frame.encode()) else panic("a bad frame") }
-
-fn connect(
-  edit client: Client,
-  edit server: Server,
-  now: MonotonicTime,
-  is_kept: Bool = false,
-) -> Link {
-  at_client = client.connect(now)
-  if is_kept { _ = client.save(now) }
-  :write(greeting) = client.next_output(at_client, now) else panic("no greeting")
-  fresh_id = SessionId { high: 0, low: u64(server.session_count()) }
-  link = Link { at_client, at_server: server.accept(greeting, fresh_id, now).connection }
-  :write(welcome) = server.next_output(link.at_server, now) else panic("no welcome")
-  _ = client.receive(at_client, welcome, now)
-  link
-}
 
 // Sends `batches` of numbered messages. Each batch's connection loses the second half of it.
 fn converse(batches: Size, batch_size: Size) {
@@ -35,9 +17,9 @@ fn converse(batches: Size, batch_size: Size) {
     for serial in first..first + batch_size { client.send(serial.zero_pad(100), now) }
     for reaches in [first + batch_size / 2, first + batch_size] {
       link = connect(edit client, edit server, now)
-      while client.next_output(link.at_client, now) is :write(frame) {
+      while client.next_output(link.near, now) is :write(frame) {
         if delivered == reaches { continue }
-        body = server.receive(link.at_server, over_the_wire(frame), now) else panic("a repeat")
+        body = server.receive(link.far, over_the_wire(frame), now) else panic("a repeat")
         if body.to_int() != delivered { panic("a message is out of order") }
         delivered += 1
       }
@@ -56,7 +38,7 @@ fn stall() {
   client.send(body, now)
   for _ in 0..3600 {
     link = connect(edit client, edit server, now)
-    if client.next_output(link.at_client, now) is not :write(:message(_, _, _)) { break }
+    if client.next_output(link.near, now) is not :write(:message(_, _, _)) { break }
     writes += 1
     now += 1s
   }
@@ -71,7 +53,7 @@ fn crowd(sessions: Size) {
   var server = Server()
   for _ in 0..sessions {
     var client = Client()
-    server.send(connect(edit client, edit server, now).at_server.session, "hello", now)
+    server.send(connect(edit client, edit server, now).far.session, "hello", now)
   }
 
   timed("a sweep of them", () => if server.take_endings(now).size > 0 { panic("an early end") })
@@ -91,8 +73,8 @@ fn restart_client(messages: Size) {
 
   link = connect(edit client, edit server, now, is_kept: true)
   _ = client.save(now)
-  while client.next_output(link.at_client, now) is :write(frame) {
-    body = server.receive(link.at_server, over_the_wire(frame), now) else panic("a repeat")
+  while client.next_output(link.near, now) is :write(frame) {
+    body = server.receive(link.far, over_the_wire(frame), now) else panic("a repeat")
     if body.to_int() != delivered { panic("a message is out of order") }
     delivered += 1
   }
@@ -105,7 +87,7 @@ fn restart_server(sessions: Size) {
   var server = Server(), restarted = Server()
   for _ in 0..sessions {
     var client = Client()
-    session = connect(edit client, edit server, now).at_server.session
+    session = connect(edit client, edit server, now).far.session
     server.send(session, "hello", now)
     restarted.restore(server.save(session, now) else panic("no save"), now, 1m)
   }
@@ -134,9 +116,9 @@ fn shrink_to_fit(messages: Size) {
   var client = Client(Options { budget: Budget { messages, bytes: messages } }), server = Server()
   link = connect(edit client, edit server, now)
   for _ in 0..messages { client.send("x", now) }
-  while client.next_output(link.at_client, now) is :write(_) {}
+  while client.next_output(link.near, now) is :write(_) {}
   for left in reverse 1..messages {
-    _ = client.receive(link.at_client, :ack(messages - left), now)
+    _ = client.receive(link.near, :ack(messages - left), now)
     client.set_budget(Budget { messages: left, bytes: left }, now)
   }
 

@@ -2,24 +2,13 @@
 // on, so any room that they keep adds up.
 
 import random
-import resumable { Budget, Client, ClientConnection, Options, Server, ServerConnection, SessionId }
+import resumable { Budget, Client, Options, Server }
 import unix { Process }
+import ./links { Link, connect }
 
 const small = Budget { messages: 10, bytes: 1000 }
 const large = Budget { messages: 50_000, bytes: 64 << 20 }
 const memory_limit = 50_000_000
-
-type Link { near: ClientConnection, far: ServerConnection }
-
-fn open(edit client: Client, edit server: Server, now: MonotonicTime) -> Link {
-  near = client.connect(now)
-  :write(greeting) = client.next_output(near, now) else panic("no greeting")
-  fresh_id = SessionId { high: 0, low: u64(server.session_count()) }
-  far = server.accept(greeting, fresh_id, now).connection
-  :write(welcome) = server.next_output(far, now) else panic("no welcome")
-  _ = client.receive(near, welcome, now)
-  Link { near, far }
-}
 
 // Carries all that the server has to write, and then all that the client has.
 fn exchange(edit client: Client, edit server: Server, link: Link, now: MonotonicTime) {
@@ -37,7 +26,7 @@ fn lower_in_turn(sessions: Size) {
   var server = Server(Options { budget: small })
   for _ in 0..sessions {
     var client = Client()
-    link = open(edit client, edit server, now)
+    link = connect(edit client, edit server, now)
     server.set_budget(link.far.session, large, now)
     for _ in 0..large.messages { server.send(link.far.session, "x", now) }
     exchange(edit client, edit server, link, now)
@@ -85,7 +74,7 @@ fn Session.draw(edit rng: random.Rng, now: MonotonicTime) -> Session {
   full = Budget { messages: count, bytes: count }
   options = Options { budget: if rng.below(2) == 0 { small } else { full } }
   var client = Client(options), server = Server(options)
-  link = open(edit client, edit server, now)
+  link = connect(edit client, edit server, now)
   var session = Session { client, server, link, is_from_client: rng.below(2) == 0, now }
   if options.budget != full { session.set_budget(full) }
   for _ in 0..count { session.send("x") }
