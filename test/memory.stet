@@ -1,6 +1,7 @@
 // Sessions hold many messages one after another, and then have their budgets lowered. They all go
 // on, so any room that they keep adds up.
 
+import io
 import random
 import resumable { Budget, Client, Options, Server }
 import unix { Process }
@@ -118,8 +119,22 @@ fn lower_at_random(count: Size) {
   }
 }
 
+// The most memory that this program has held. On Linux, `resource_usage` also counts what the
+// process held before it started this program, such as the compiler under `stet run`.
+fn peak_memory() -> Int? {
+  if Process.system() is not :linux {
+    :ok(_, _, peak) = Process.resource_usage() else return none
+    return peak
+  }
+
+  status = io.read("/proc/self/status").utf8_lossy()
+  line = try status.lines().first_where(line => line.starts_with("VmHWM:"))
+  kibibytes = try line.words().get(1)?.to_int()
+  kibibytes * 1024
+}
+
 fn check_memory(title: Str) {
-  :ok(_, _, peak) = Process.resource_usage() else panic("the peak memory can't be read")
+  peak = peak_memory() else panic("the peak memory can't be read")
   Console.print("{title}: {peak / 1_000_000} MB")
   if peak > memory_limit {
     panic("the sessions have kept room that their budgets don't need")
