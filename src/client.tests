@@ -1,11 +1,10 @@
 import sim
 import tasks
+import /tests/pair { at }
 import ./outbox { Budget, Unconfirmed }
 import ./save_format { Layout }
 
 const session = SessionId { high: 1, low: 2 }
-
-fn at(elapsed: Duration) -> MonotonicTime { MonotonicTime.distant_past() + elapsed }
 
 fn Client.connect_and_be_welcomed(edit self, now: MonotonicTime) -> ClientConnection {
   connection = @connect(now)

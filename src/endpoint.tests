@@ -1,6 +1,6 @@
-const session = SessionId { high: 1, low: 2 }
+import /tests/pair { at }
 
-fn at(elapsed: Duration) -> MonotonicTime { MonotonicTime.distant_past() + elapsed }
+const session = SessionId { high: 1, low: 2 }
 
 // The frames that the latest connection has ready.
 fn Endpoint.drain(edit self) -> List<Frame> {

@@ -1,13 +1,12 @@
 import sim
 import tasks
+import /tests/pair { at }
 import ./outbox { Budget }
 import ./save_format { Layout }
 
 const ann = SessionId { high: 0, low: 1 }
 const bo = SessionId { high: 0, low: 2 }
 const spare = SessionId { high: 0, low: 3 }
-
-fn at(elapsed: Duration) -> MonotonicTime { MonotonicTime.distant_past() + elapsed }
 
 fn Server.drain(edit self, connection: ServerConnection) -> List<Frame> {
   var frames = List<Frame>()
